@@ -1,0 +1,22 @@
+# Notes
+
+## Open questions about the spec
+SPEC.md is a brief, so the way that marks are written is ours (see README.md). These choices are the
+ones that the owner is likeliest to want otherwise.
+- **Are the notes one file?** We say yes. Names and totals don't reach into other files.
+- **What if a division never ends, as 100 / 3 doesn't?** It stays exact inside its formula. If the
+  formula's result has no last digit, that's an error which asks for `round`.
+- **Is a total of nothing zero?** We say no. It's an error, since the tag may be misspelled.
+- **Does a guess count if it made no difference,** as in `min(5, ~900)` or `0 * ~900`? We say yes.
+  The same goes for a missing amount.
+
+## Rules that must always hold
+1. Our own words are never changed or lost. Only the result at the end of a mark is rewritten.
+2. Every result is exact to the last digit, and is rounded only where we wrote a rounding.
+3. A result that rests on a guess, however indirectly, is marked as one, and no other result is.
+4. An amount that's missing, misspelled or unreadable never counts as zero. Whatever needs it shows
+   no number.
+5. One run brings every result up to date, whatever order we wrote things in. A second run changes
+   nothing.
+6. A total counts everything with its tag in its section once, and nothing else.
+7. A crash or a full disk leaves the old notes or the new ones, and a dry run writes nothing.
