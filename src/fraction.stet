@@ -1,0 +1,97 @@
+// Exact arithmetic on numbers of any size. A formula is worked out in fractions, so that a division
+// in the middle of it loses nothing.
+//
+// The claims compare fractions by cross-multiplying: a/b equals c/d when a * d == c * b.
+import big { Integer }
+
+pub type Fraction { pub readonly numerator: Integer, pub readonly denominator: Integer }
+  claim @denominator.value() > 0
+
+pub spec fn Fraction.top(self) -> Int { @numerator.value() }
+pub spec fn Fraction.bottom(self) -> Int { @denominator.value() }
+
+// Whether this is exactly top / bottom.
+pub spec fn Fraction.equals(self, top: Int, bottom: Int) -> Bool {
+  @top() * bottom == top * @bottom()
+}
+
+pub fn Fraction.whole(take number: Integer) -> Fraction {
+  claim result.top() == number.value() and result.bottom() == 1
+
+  Fraction { numerator: number, denominator: Integer.from_int(1) }
+}
+
+// Returns the fraction in its lowest terms, which keeps a long total's digits from piling up.
+pub fn Fraction.new(numerator: Integer, denominator: Integer) -> Fraction {
+  proved require denominator.value() > 0
+  claim result.equals(numerator.value(), denominator.value())
+
+  factor = numerator.magnitude.gcd(denominator.magnitude).to_integer()
+  top = divide_exactly(numerator, factor) else panic("a common factor divides the numerator")
+  bottom = divide_exactly(denominator, factor) else panic("a common factor divides the denominator")
+  Fraction { numerator: top, denominator: bottom }
+}
+
+// Returns none if there would be a remainder.
+pub fn divide_exactly(number: Integer, divisor: Integer) -> Integer? {
+  claim if result is some(quotient) { quotient.value() * divisor.value() == number.value() }
+
+  division = try number.div_rem_truncated(divisor)
+  if division.remainder.is_zero() { division.quotient } else { none }
+}
+
+pub fn Fraction.negated(self) -> Fraction {
+  claim result.top() == -@top() and result.bottom() == @bottom()
+
+  Fraction { numerator: @numerator.neg(), denominator: @denominator }
+}
+
+pub fn Fraction.plus(self, other: Fraction) -> Fraction {
+  claim result.equals(@top() * other.bottom() + other.top() * @bottom(), @bottom() * other.bottom())
+
+  Fraction(
+    @numerator.mul(other.denominator).add(other.numerator.mul(@denominator)),
+    @denominator.mul(other.denominator),
+  )
+}
+
+pub fn Fraction.minus(self, other: Fraction) -> Fraction {
+  claim result.equals(@top() * other.bottom() - other.top() * @bottom(), @bottom() * other.bottom())
+
+  @plus(other.negated())
+}
+
+pub fn Fraction.times(self, other: Fraction) -> Fraction {
+  claim result.equals(@top() * other.top(), @bottom() * other.bottom())
+
+  Fraction(@numerator.mul(other.numerator), @denominator.mul(other.denominator))
+}
+
+pub fn Fraction.divided_by(self, other: Fraction) -> Fraction? {
+  claim (result is none) == (other.top() == 0)
+  claim if result is some(quotient) {
+    quotient.equals(@top() * other.bottom(), @bottom() * other.top())
+  }
+
+  if other.numerator.is_zero() { return none }
+  top = @numerator.mul(other.denominator)
+  bottom = @denominator.mul(other.numerator)
+  if bottom.negative { Fraction(top.neg(), bottom.neg()) } else { Fraction(top, bottom) }
+}
+
+pub fn Fraction.is_below(self, other: Fraction) -> Bool {
+  claim result == (@top() * other.bottom() < other.top() * @bottom())
+
+  @numerator.mul(other.denominator).compare(other.numerator.mul(@denominator)) < 0
+}
+
+// Rounds to a whole number.
+pub fn Fraction.rounded(self, rounding: Round) -> Fraction {
+  claim result.bottom() == 1 and big.is_rounded_quotient(result.top(), @top(), @bottom(), rounding)
+
+  // Rounding never moves a number by a whole unit, so a whole number stays as it is.
+  claim -@bottom() < result.top() * @bottom() - @top() < @bottom()
+
+  whole = @numerator.div_rounded(@denominator, rounding) else panic("a denominator isn't zero")
+  Fraction.whole(whole)
+}

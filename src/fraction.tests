@@ -1,0 +1,31 @@
+import big { Integer }
+
+fn ratio(top: Int, bottom: Int) -> Fraction {
+  Fraction.whole(Integer.from_int(top)).divided_by(Fraction.whole(Integer.from_int(bottom)))
+    else panic("the tests don't divide by zero here")
+}
+
+test "tenths add up exactly" { expect ratio(1, 10).plus(ratio(2, 10)) == ratio(3, 10) }
+
+test "a division can be undone" (top: Int, bottom: Int) {
+  quotient = ratio(top, 1).divided_by(ratio(bottom, 1))
+  expect (quotient is none) == (bottom == 0)
+  if quotient is some(found) { expect found.times(ratio(bottom, 1)) == ratio(top, 1) }
+}
+
+test "a sum can be undone, however large it is" (a: Int, b: Int) {
+  expect ratio(a, 3).plus(ratio(b, 7)).minus(ratio(b, 7)) == ratio(a, 3)
+}
+
+test "fractions are ordered by value" {
+  expect ratio(1, -2).is_below(ratio(1, 3))
+  expect not ratio(2, 4).is_below(ratio(1, 2))
+}
+
+test "rounding treats a loss as it does a gain" {
+  sign = each(1, -1)
+  expect ratio(sign * 5, 2).rounded(:half_up) == ratio(sign * 3, 1)
+  expect ratio(sign * 249, 100).rounded(:half_up) == ratio(sign * 2, 1)
+  expect ratio(sign * 201, 100).rounded(:up) == ratio(sign * 3, 1)
+  expect ratio(sign * 299, 100).rounded(:down) == ratio(sign * 2, 1)
+}
