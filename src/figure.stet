@@ -1,0 +1,70 @@
+// A figure is an exact decimal: a number as it's written in the notes.
+import big { Integer, Nat }
+import system
+import ./fraction { Fraction }
+
+// The value is units / 10^places.
+pub data Figure { units: Integer, places: Size }
+
+pub spec fn Figure.scale(self) -> Int { big.power(10, @places) }
+
+fn power_of_ten(exponent: Size) -> Integer {
+  claim result.value() == big.power(10, exponent) and result.value() > 0
+
+  Integer.from_int(10).pow(exponent)
+}
+
+pub fn Figure.fraction(self) -> Fraction {
+  claim result.equals(@units.value(), @scale())
+
+  Fraction(@units, power_of_ten(@places))
+}
+
+// Returns none for a number such as a third, whose digits never end.
+pub fn Figure.exactly(number: Fraction) -> Figure? {
+  claim if result is some(figure) { number.equals(figure.units.value(), figure.scale()) }
+
+  // If the digits end, the denominator is made of twos and fives. It has fewer of each than it has
+  // bits, so this many places is enough.
+  places = Size(number.denominator.magnitude.bit_length())
+  scaled = number.numerator.mul(power_of_ten(places))
+  Figure { units: try fraction.divide_exactly(scaled, number.denominator), places }
+}
+
+// Reads a number with no sign, such as 1200, 1,200.50 or 7.65%.
+pub fn Figure.read(text: Str) -> Figure? {
+  (whole, after_point) = text.trim_suffix("%").cut('.')
+  if not is_well_grouped(whole) or after_point == "" { return none }
+  decimals = after_point else ""
+  units = try Nat.parse_decimal(whole.replace(",", "") + decimals, system.no_limit)
+  percent_places = if text.ends_with("%") { 2 } else { 0 }
+  Figure { units: units.to_integer(), places: decimals.size + percent_places }
+}
+
+// Commas may only separate thousands, so that 12,50 is never read as 1250.
+fn is_well_grouped(whole: Str) -> Bool {
+  (first, some(rest)) = whole.cut(',') else return not whole.is_empty()
+  1 <= first.size <= 3 and not first.starts_with("0") and rest.split(',').all(it => it.size == 3)
+}
+
+// Writes every digit. A number that isn't whole gets at least two places, as money does.
+pub fn Figure.text(self) -> Text {
+  digits = @units.magnitude.decimal().pad_start(@places + 1, '0')
+  point = digits.size - @places
+  var end = digits.size
+  while end > point and digits[end - 1] == '0' { end -= 1 }
+
+  sign = if @units.negative { "-" } else { "" }
+  decimals = if end == point { "" } else { "." + digits[point..end].pad_end(2, '0') }
+  "{sign}{with_commas(digits[..point])}{decimals}"
+}
+
+fn with_commas(digits: Str) -> Text {
+  var grouped = ""
+  for at in 0..digits.size {
+    if at > 0 and (digits.size - at) % 3 == 0 { grouped.push(',') }
+    grouped.add(digits[at..at + 1])
+  }
+
+  grouped
+}

@@ -1,0 +1,41 @@
+import big { Integer }
+import ./fraction { Fraction }
+
+fn reprinted(text: Str) -> Text? { Figure.read(text)?.text() }
+
+fn quotient(top: Int, bottom: Int) -> Text? {
+  Figure.exactly(Fraction(Integer.from_int(top), Integer.from_int(bottom)))?.text()
+}
+
+test "numbers are read as people write them" {
+  expect reprinted("0") == "0"
+  expect reprinted("1200") == "1,200"
+  expect reprinted("1,200.00") == "1,200"
+  expect reprinted("1,234,567.5") == "1,234,567.50"
+  expect reprinted("0.00125") == "0.00125"
+  expect reprinted("7.65%") == "0.0765"
+  expect reprinted("99999999999999999999999.01") == "99,999,999,999,999,999,999,999.01"
+}
+
+test "a number that could be misread is refused" {
+  text =
+    each("", "%", "12,50", "1,2345", "1234,567", "0,500", "1.234,56", "1.2.3", "5.", ".5", "5%%")
+  expect Figure.read(text) is none
+}
+
+test "only a fraction whose digits end is a figure" {
+  expect quotient(-1, 8) == "-0.125"
+  expect quotient(1, 1024) == "0.0009765625"
+  expect quotient(1, 3125) == "0.00032"
+  expect quotient(9, 3) == "3"
+  expect quotient(1, 3) is none
+  expect quotient(1, 30) is none
+}
+
+test "what's written reads back as the same number" (units: Int, places: u8) {
+  figure = Figure { units: Integer.from_int(units), places }
+  text = figure.text()
+  size = (Figure.read(text.trim_prefix("-")) else panic("can't read {text}")).fraction()
+  expect figure.fraction() == if text.starts_with("-") { size.negated() } else { size }
+  expect Figure.exactly(figure.fraction())?.text() == text
+}
