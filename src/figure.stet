@@ -8,6 +8,8 @@ pub data Figure { units: Integer, places: Size }
 
 pub spec fn Figure.scale(self) -> Int { big.power(10, @places) }
 
+pub fn Figure.one() -> Figure { Figure { units: Integer.from_int(1), places: 0 } }
+
 fn power_of_ten(exponent: Size) -> Integer {
   claim result.value() == big.power(10, exponent) and result.value() > 0
 

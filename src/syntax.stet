@@ -1,0 +1,157 @@
+// Reads what's written between a mark's braces. Every failure is a scan.ParseError whose message is
+// meant for the person who wrote the notes.
+import scan { Scanner }
+import unicode
+import ./figure { Figure }
+import ./formula { Expression, Formula, Operator, Reference, Rounding, Step }
+
+const digits = ascii_set("0123456789")
+const currency_signs: List<Text> = ["$", "£", "€"]
+
+type Parser { input: Scanner, references: List<Reference> = [], has_guess: Bool = false }
+
+pub fn read_formula(edit input: Scanner) -> Formula {
+  var parser = Parser { input }
+  expression = parser.sum() catch TooDeep(_) { fail input.error("this is nested too deeply") }
+  input = parser.input
+  Formula { expression, references: parser.references, has_guess: parser.has_guess }
+}
+
+fn Parser.sum(edit self) -> Expression {
+  first = @product()
+  var steps = List<Step>()
+  while @operator([("+", :plus), ("-", :minus)]) is some(operator) {
+    steps.push(Step { operator, operand: @product() })
+  }
+
+  chain(first, steps)
+}
+
+fn Parser.product(edit self) -> Expression {
+  first = @operand()
+  var steps = List<Step>()
+  while @operator([("*", :times), ("/", :divided_by)]) is some(operator) {
+    steps.push(Step { operator, operand: @operand() })
+  }
+
+  chain(first, steps)
+}
+
+fn Parser.operator(edit self, choices: [(Str, Operator)]) -> Operator? {
+  for (sign, operator) in choices {
+    if @input.eat_token(sign) { return operator }
+  }
+
+  none
+}
+
+fn chain(take first: Expression, take steps: List<Step>) -> Expression {
+  if steps.is_empty() { first } else { :chain(first, steps) }
+}
+
+fn Parser.operand(edit self) -> Expression {
+  max_depth 500  // Any deeper might overflow the stack.
+
+  if @input.eat_token("-") { return :negated(@operand()) }
+  if @input.eat_token("~") {
+    @has_guess = true
+    return @operand()
+  }
+
+  if @input.eat_token("(") {
+    inner = @sum()
+    expect_closing(edit @input)
+
+    // On a tax form, (500) is a loss. Reading it as a gain would be a silent mistake.
+    if inner is :number(_) { fail @input.error("write a loss as -500, and not as (500)") }
+    return inner
+  }
+
+  name = read_name(edit @input) else return :number(read_number(edit @input))
+  if not @input.eat_token("(") { return @refer_to(:name(name)) }
+  call = @arguments(name)
+  expect_closing(edit @input)
+  call
+}
+
+fn Parser.refer_to(edit self, take reference: Reference) -> Expression {
+  @references.push(reference)
+  :reference(@references.size - 1)
+}
+
+fn Parser.arguments(edit self, function: Str) -> Expression {
+  match function.lower_ascii() {
+    "min" => @extreme(:min)
+    "max" => @extreme(:max)
+    "round" => @rounded(:half_up)
+    "round_up" => @rounded(:up)
+    "round_down" => @rounded(:down)
+    else => fail @input.error("{function} isn't one of min, max, round, round_up and round_down")
+  }
+}
+
+fn Parser.extreme(edit self, operator: Operator) -> Expression {
+  first = @sum()
+  var steps = List<Step>()
+  while @input.eat_token(",") { steps.push(Step { operator, operand: @sum() }) }
+  if steps.is_empty() {
+    fail @input.error("{operator.name} needs two or more values, as in {operator.name}(5, 100)")
+  }
+
+  :chain(first, steps)
+}
+
+fn Parser.rounded(edit self, mode: Round) -> Expression {
+  inner = @sum()
+  if @input.eat_token(",") {
+    fail @input.error("to round to cents, write round(… to 0.01)")
+  }
+
+  unit = if eat_keyword(edit @input, "to") { read_number(edit @input) } else { Figure.one() }
+  if unit.units.is_zero() { fail @input.error("nothing can be rounded to 0") }
+  :rounded(inner, Rounding { mode, unit })
+}
+
+// A comma between two digits is always part of the number.
+fn read_number(edit input: Scanner) -> Figure {
+  for sign in currency_signs {
+    if input.eat_token(sign) { break }
+  }
+
+  start = input.offset()
+  if input.eat_while(digits).is_empty() { fail expected(edit input, "a number or a name") }
+  while input.rest.bytes is [',' | '.', '0'..='9', ..] {
+    _ = input.next()
+    input.skip_while(digits)
+  }
+
+  _ = input.eat("%")
+  text = input.text_since(start)
+  Figure.read(text) else fail input.error("{text} isn't a number like 1200, 1,200.50 or 7.5%")
+}
+
+fn is_name_part(c: Char) -> Bool {
+  c == '_' or c.is_digit() or unicode.is_letter(c) or unicode.category(c).label.starts_with("M")
+}
+
+fn read_name(edit input: Scanner) -> Text? {
+  _ = input.skip_to_token()
+  if not unicode.is_letter(try input.peek()) { return none }
+  input.eat_chars_while(is_name_part)
+}
+
+fn eat_keyword(edit input: Scanner, keyword: Str) -> Bool {
+  var ahead = input
+  if read_name(edit ahead)?.lower_ascii() != keyword { return false }
+  input = ahead
+  true
+}
+
+fn expect_closing(edit input: Scanner) {
+  if not input.eat_token(")") { fail expected(edit input, ")") }
+}
+
+fn expected(edit input: Scanner, what: Str) -> scan.ParseError {
+  found = input.rest.words().first() else return input.error("expected {what} before the }")
+  input.error("expected {what}, but found \"{found}\"")
+}

@@ -1,0 +1,62 @@
+import scan
+import ./figure { Figure }
+
+// Works out a formula that refers to nothing, or says what's wrong with it.
+fn answer(text: Str) -> Text {
+  var input = scan.new(text)
+  formula = read_formula(edit input) catch e { return e.message }
+  expect input.skip_to_token() is none
+  value = formula.expression.value([]) catch _ { return "division by zero" }
+  Figure.exactly(value)?.text() else "endless"
+}
+
+test "arithmetic is exact, and has the usual order" {
+  expect answer("0.1 + 0.2") == "0.30"
+  expect answer("10 - 3 - 2") == "5"
+  expect answer("2 + 3 * 4") == "14"
+  expect answer("(2 + 3) * -4") == "-20"
+  expect answer("100 / 4 / 5") == "5"
+  expect answer("100 / 3 * 3") == "100"
+  expect answer("$1,234.56 * 7.65%") == "94.44384"
+  expect answer("100 / 3") == "endless"
+  expect answer("1 / (2 - 2)") == "division by zero"
+}
+
+test "min and max take any number of values" {
+  expect answer("min(10,000, 12,400, 10,000.01)") == "10,000"
+  expect answer("MAX(0, 3 - 5)") == "0"
+}
+
+test "a number is rounded once, to the unit that's asked for" {
+  expect answer("round(2.5)") == "3"
+  expect answer("round(-2.5)") == "-3"
+  expect answer("round(2.4999)") == "2"
+  expect answer("round(1.005 to 0.01)") == "1.01"
+  expect answer("round(200 / 3 to 0.01)") == "66.67"
+  expect answer("round_up(2,001 to $1,000)") == "3,000"
+  expect answer("round_up(2,000 to 1,000)") == "2,000"
+  expect answer("round_down(-149.99 to 50)") == "-100"
+}
+
+test "a formula lists what it refers to, and whether it has a guess" {
+  var input = scan.new("wages * ~30% + Café_2")
+  formula = read_formula(edit input)
+  expect formula.references == [:name("wages"), :name("Café_2")] and formula.has_guess
+}
+
+test "a formula that could be misread is refused" {
+  expect answer("(500)") == "write a loss as -500, and not as (500)"
+  expect answer("12,50") == "12,50 isn't a number like 1200, 1,200.50 or 7.5%"
+  expect answer("min(5,100)") == "min needs two or more values, as in min(5, 100)"
+  expect answer("round(1.234, 2)") == "to round to cents, write round(… to 0.01)"
+  expect answer("round(5 to 0)") == "nothing can be rounded to 0"
+  expect answer("1 +") == "expected a number or a name before the }"
+  expect answer("(1 + 2 3)") == "expected ), but found \"3)\""
+  expect answer("mean(1, 2)").starts_with("mean isn't one of")
+}
+
+test "a formula may be long, but not endlessly deep" {
+  expect answer("1" + " + 1".repeat(20_000)) == "20,001"
+  expect answer("(1 + ".repeat(400) + "1" + ")".repeat(400)) == "401"
+  expect answer("(".repeat(100_000)) == "this is nested too deeply"
+}
