@@ -4,13 +4,73 @@ import scan { Scanner }
 import unicode
 import ./figure { Figure }
 import ./formula { Expression, Formula, Operator, Reference, Rounding, Step }
+import ./mark { Mark, Slot }
 
 const digits = ascii_set("0123456789")
 const currency_signs: List<Text> = ["$", "£", "€"]
 
 type Parser { input: Scanner, references: List<Reference> = [], has_guess: Bool = false }
 
-pub fn read_formula(edit input: Scanner) -> Formula {
+// Names, tags and headings match whatever their case and spacing.
+pub fn key(name: Str) -> Text { unicode.name_key(on_one_line(name)) }
+
+fn on_one_line(text: Str) -> Text { text.words().list().join(" ") }
+
+// `text` is what's between the braces, and begins at byte `offset` of the notes.
+pub fn read_mark(text: Str, offset: Size) -> Mark {
+  var input = scan.new(text)
+  name = read_definition(edit input)
+  start = input.offset()
+  formula: Formula? = if input.eat_token("?") { none } else { read_formula(edit input) }
+  var tags = List<Text>()
+  while read_tag(edit input) is some(tag) { tags.push_unique(tag) }
+  source = on_one_line(input.text_since(start))
+
+  var slot: Slot? = none
+  if input.eat_token("=>") {
+    slot = read_result(edit input, offset)
+  } else if input.skip_to_token() is not none {
+    fail expected(edit input, "an operator, a #tag or the closing }")
+  } else if formula is some(written) and not written.expression.is_literal() {
+    slot = Slot { start: offset + text.trim_end().size, shown: "", lead: " => " }
+  }
+
+  Mark { name, formula, tags, source, slot }
+}
+
+// Reads `name =`, if that comes next.
+fn read_definition(edit input: Scanner) -> Text? {
+  var ahead = input
+  name = try read_name(edit ahead)
+  if ahead.eat_token("=>") or not ahead.eat_token("=") { return none }
+  input = ahead
+  name
+}
+
+fn read_tag(edit input: Scanner) -> Text? {
+  if not input.eat_token("#") { return none }
+  tag = input.eat_chars_while(c => is_name_part(c) or c == '-')
+  if tag.is_empty() { fail input.error("expected a tag right after the #") }
+  key(tag)
+}
+
+// What follows => is going to be overwritten, so it has to be something that we could have written.
+fn read_result(edit input: Scanner, offset: Size) -> Slot {
+  shown = input.rest.trim()
+  if shown.is_empty() {
+    return Slot { start: offset + input.offset(), shown, lead: " " }
+  }
+
+  is_number = Figure.read(shown.trim_prefix("~").trim_prefix("-")) is not none
+  if not (is_number or shown is "?" | "error") {
+    fail input.error("only the result goes after =>, so put tags before it and words outside")
+  }
+
+  _ = input.skip_to_token()
+  Slot { start: offset + input.offset(), shown, lead: "" }
+}
+
+fn read_formula(edit input: Scanner) -> Formula {
   var parser = Parser { input }
   expression = parser.sum() catch TooDeep(_) { fail input.error("this is nested too deeply") }
   input = parser.input

@@ -60,3 +60,39 @@ test "a formula may be long, but not endlessly deep" {
   expect answer("(1 + ".repeat(400) + "1" + ")".repeat(400)) == "401"
   expect answer("(".repeat(100_000)) == "this is nested too deeply"
 }
+
+fn complaint(text: Str) -> Text? {
+  _ = read_mark(text, 0) catch e { return e.message }
+  none
+}
+
+test "an amount has a name and tags, and shows no result" {
+  amount = read_mark("Wages = -52,300.00 #Income #w-2\n#income", 0)
+  expect amount.label() == "Wages" and amount.tags == ["income", "w-2"] and amount.slot is none
+  expect read_mark("~45 #charity", 0).label() == "\{~45 #charity}"
+  expect read_mark("dividends = ? #income", 0).formula is none
+}
+
+test "a formula has a slot for its result" {
+  expect read_mark("a + b ", 10).slot == Slot { start: 15, shown: "", lead: " => " }
+  expect read_mark("a =>", 10).slot == Slot { start: 14, shown: "", lead: " " }
+  expect read_mark("a =>  ~-1,200 ", 10).slot == Slot { start: 16, shown: "~-1,200", lead: "" }
+  expect read_mark("a => 5", 0).name is none
+}
+
+test "a number that replaced a formula keeps its slot, so that the old result doesn't linger" {
+  expect read_mark("a = 5 => 7", 0).slot?.shown == "7"
+}
+
+test "words after => are refused, since they would be overwritten" {
+  expect complaint(each("a => 5 #income", "a => 5 and so on", "a => soon", "a => 5 => 5"))
+    == "only the result goes after =>, so put tags before it and words outside"
+}
+
+test "a mark with a slip in it is refused" {
+  expect complaint("wages 500")
+    == "expected an operator, a #tag or the closing }, but found \"500\""
+  expect complaint("a = 5 # income") == "expected a tag right after the #"
+  expect complaint(each("", "a =", "a = #x", "a = 1 200", "a = ? + 1", "a-b = 1", "1 #x + 2"))
+    is not none
+}

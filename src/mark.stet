@@ -1,0 +1,21 @@
+// A mark is what's written between braces in the notes:
+//
+//     {name = formula #tag #tag => result}
+//
+// Everything but the formula may be left out.
+import ./formula { Formula }
+
+pub data Mark {
+  name: Text?,
+  formula: Formula?,  // This is none for an amount that's written as ?.
+  tags: List<Text>,   // These are keys (see `syntax.key`), with no repeats.
+  source: Text,       // The formula and tags as they're written, on one line.
+  slot: Slot?,        // A plain amount shows no result, so it has none.
+}
+
+// The bytes of the notes that hold a mark's result. A mark that has no result yet has an empty
+// slot, and `lead` is what has to be written before its first one.
+pub data Slot { start: Size, shown: Text, lead: Text }
+
+// What to call the mark in a message.
+pub fn Mark.label(self) -> Text { @name else "\{{@source}}" }
