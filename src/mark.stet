@@ -6,6 +6,7 @@
 import ./formula { Formula }
 
 pub data Mark {
+  line: Int,
   name: Text?,
   formula: Formula?,  // This is none for an amount that's written as ?.
   tags: List<Text>,   // These are keys (see `syntax.key`), with no repeats.

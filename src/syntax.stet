@@ -17,7 +17,7 @@ pub fn key(name: Str) -> Text { unicode.name_key(on_one_line(name)) }
 fn on_one_line(text: Str) -> Text { text.words().list().join(" ") }
 
 // `text` is what's between the braces, and begins at byte `offset` of the notes.
-pub fn read_mark(text: Str, offset: Size) -> Mark {
+pub fn read_mark(text: Str, offset: Size, line: Int = 1) -> Mark {
   var input = scan.new(text)
   name = read_definition(edit input)
   start = input.offset()
@@ -35,7 +35,7 @@ pub fn read_mark(text: Str, offset: Size) -> Mark {
     slot = Slot { start: offset + text.trim_end().size, shown: "", lead: " => " }
   }
 
-  Mark { name, formula, tags, source, slot }
+  Mark { line, name, formula, tags, source, slot }
 }
 
 // Reads `name =`, if that comes next.

@@ -1,0 +1,79 @@
+// Finds the marks in the notes, and writes new results into them.
+import scan { LineIndex }
+import ./mark { Mark }
+import ./syntax
+
+pub data Notes { text: Str, marks: List<Mark> }
+
+pub data Mistake { line: Int, message: Text }
+
+// If a mark can't be read, there's no telling which totals it belongs to. So no result is safe.
+pub data Unreadable { mistakes: List<Mistake> }
+
+const braces = ascii_set("\{}")
+
+// Every brace is part of a mark unless it follows a backslash, so a slip can't turn an amount into
+// prose and leave it out of its total.
+pub fn read(text: Str) -> Notes fails Unreadable {
+  var notes = Notes { text, marks: [] }, mistakes = List<Mistake>()
+  lines = LineIndex.new(text)
+  var input = scan.new(text)
+  while not input.is_at_end() {
+    if input.eat(`\{`) or input.eat(`\}`) { continue }
+    start = input.offset()
+    if input.eat("}") {
+      mistakes.push(Mistake { line: lines.line_at(start), message: stray_brace })
+    } else if input.eat("\{") {
+      line = lines.line_at(start)
+      inside = input.eat_until_one_of(braces)
+      if not input.eat("}") {
+        mistakes.push(Mistake { line, message: unclosed_brace })
+        continue
+      }
+
+      notes.marks.push(syntax.read_mark(inside, start + 1, line)) catch e {
+        mistakes.push(Mistake { line, message: e.message })
+      }
+    } else {
+      _ = input.next()
+    }
+  }
+
+  if not mistakes.is_empty() { fail Unreadable { mistakes } }
+  notes
+}
+
+const stray_brace = `this } closes nothing (for a plain brace, write \})`
+const unclosed_brace = `this { is never closed (for a plain brace, write \{)`
+
+// Returns the notes with `results[i]` in the slot of mark i, if it has one.
+pub fn Notes.with_results(self, results: [Text]) -> Text {
+  require results.size == @marks.size
+  claim own_words(result) == own_words(@text)
+
+  var text = "", done = 0
+  for at, mark in @marks {
+    slot = mark.slot else continue
+    text.add("{@text[done..slot.start]}{slot.lead}{results[at]}")
+    done = slot.start + slot.shown.size
+  }
+
+  text.add(@text[done..])
+  if own_words(text) != own_words(@text) { panic("refreshing the results would change the prose") }
+  text
+}
+
+// The text without its results. This checks the code above, so it shares nothing with it.
+pub fn own_words(text: Str) -> List<u8> {
+  var words = List<u8>(), mark_start: Int? = none
+  for at, byte in text.bytes {
+    if byte == '{' and (at == 0 or text[at - 1] != '\\') { mark_start = words.size }
+    if byte == '}' and mark_start.take() is some(start) {
+      words.truncate(start + words[start..].cut_bytes("=>").0.trim_end().size)
+    }
+
+    words.push(byte)
+  }
+
+  words
+}

@@ -1,0 +1,36 @@
+fn mistakes_in(text: Str) -> List<Mistake> {
+  _ = read(text) catch e { return e.mistakes }
+  []
+}
+
+test "marks are found inside sentences, and may wrap" {
+  notes = read("Ann made \{wages = 5}, and\r\n\nwe gave \{45\n#charity} or \{gift = ?}.")
+  expect notes.marks.map(mark => mark.label()) == ["wages", "\{45 #charity}", "gift"]
+  expect notes.marks.map(mark => mark.line) == [1, 3, 4]
+}
+
+test "a brace after a backslash is prose" { expect read(`a \{ b \} c\`).marks.is_empty() }
+
+test "every mistake is reported with its line" {
+  expect mistakes_in("\{a = 1\n\{b = 2}\nc = 3}\n\{d = }\n\{e") == [
+    Mistake { line: 1, message: unclosed_brace },
+    Mistake { line: 3, message: stray_brace },
+    Mistake { line: 4, message: "expected a number or a name before the }" },
+    Mistake { line: 5, message: unclosed_brace },
+  ]
+}
+
+test "only results are rewritten" {
+  notes = read(`é {a=1}, { a*2 #x } => {a=>}  {b = a =>  ~9,999 } \{a => 1\}`)
+  expect notes.with_results(["1", "2", "1", "?"])
+    == `é {a=1}, { a*2 #x => 2 } => {a=> 1}  {b = a =>  ? } \{a => 1\}`
+}
+
+test "the check on the prose sees any change but a result's" {
+  before = own_words(`a => 1 {b + 1 #c => 2} \{d => 3\}`)
+  expect own_words(`a => 1 {b + 1 #c} \{d => 3\}`) == before
+  expect own_words(`a => 2 {b + 1 #c => 2} \{d => 3\}`) != before
+  expect own_words(`a => 1 {b + 2 #c => 2} \{d => 3\}`) != before
+  expect own_words(`a => 1 {b + 1 => 2} \{d => 3\}`) != before
+  expect own_words(`a => 1 {b + 1 #c => 2} \{d => 4\}`) != before
+}
