@@ -3,7 +3,11 @@ import scan { LineIndex }
 import ./mark { Mark }
 import ./syntax
 
-pub data Notes { text: Str, marks: List<Mark> }
+pub data Notes {
+  text: Str,
+  marks: List<Mark> = [],
+  named: Map<Text, Size> = Map(),  // The position of the mark that has each name, by its key.
+}
 
 pub data Mistake { line: Int, message: Text }
 
@@ -15,7 +19,7 @@ const braces = ascii_set("\{}")
 // Every brace is part of a mark unless it follows a backslash, so a slip can't turn an amount into
 // prose and leave it out of its total.
 pub fn read(text: Str) -> Notes fails Unreadable {
-  var notes = Notes { text, marks: [] }, mistakes = List<Mistake>()
+  var notes = Notes { text }, mistakes = List<Mistake>()
   lines = LineIndex.new(text)
   var input = scan.new(text)
   while not input.is_at_end() {
@@ -31,8 +35,11 @@ pub fn read(text: Str) -> Notes fails Unreadable {
         continue
       }
 
-      notes.marks.push(syntax.read_mark(inside, start + 1, line)) catch e {
-        mistakes.push(Mistake { line, message: e.message })
+      notes.add(syntax.read_mark(inside, start + 1, line)) catch e {
+        mistakes.push(match e {
+          scan.ParseError(error) => Mistake { line, message: error.message }
+          Mistake(mistake) => mistake
+        })
       }
     } else {
       _ = input.next()
@@ -45,6 +52,20 @@ pub fn read(text: Str) -> Notes fails Unreadable {
 
 const stray_brace = `this } closes nothing (for a plain brace, write \})`
 const unclosed_brace = `this { is never closed (for a plain brace, write \{)`
+
+fn Notes.add(edit self, take mark: Mark) {
+  if mark.name is some(name) {
+    key = syntax.key(name)
+    if @named.get(key) is some(first) {
+      message = "{name} is already the name of the mark on line {@marks[first].line}"
+      fail Mistake { line: mark.line, message }
+    }
+
+    @named[key] = @marks.size
+  }
+
+  @marks.push(mark)
+}
 
 // Returns the notes with `results[i]` in the slot of mark i, if it has one.
 pub fn Notes.with_results(self, results: [Text]) -> Text {
