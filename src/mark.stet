@@ -20,3 +20,8 @@ pub data Slot { start: Size, shown: Text, lead: Text }
 
 // What to call the mark in a message.
 pub fn Mark.label(self) -> Text { @name else "\{{@source}}" }
+
+// The mark as it's written, without its result.
+pub fn Mark.definition(self) -> Text {
+  if @name is some(name) { "{name} = {@source}" } else { @label() }
+}

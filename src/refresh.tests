@@ -1,0 +1,61 @@
+test "the summary says what changed and what isn't final" {
+  text = [
+    `Ann made {wages = 50,000}, and about {tips = ~1,200 #cash}.`,
+    `That's {income = wages + tips => 51,000}, and the tax is {income * ~20%}.`,
+    `Shares paid {dividends = ?}, which makes {all = income + dividends => 9}.`,
+    `A month's pay is {round(wages / 12) => 4,167}.`,
+  ].join("\n")
+
+  expect refresh(text).summary
+    == [
+      `Changed:`,
+      `  line 2: income is ~51,200 (was 51,000)`,
+      `  line 2: {income * ~20%} is ~10,240 (new)`,
+      `  line 3: all is ? (was 9)`,
+      "",
+      `Guesses:`,
+      `  line 1: tips = ~1,200 #cash`,
+      `  line 2: {income * ~20%}`,
+      "",
+      `Results that rest on guesses:`,
+      `  line 2: income is ~51,200, resting on tips (line 1)`,
+      `  line 2: {income * ~20%} is ~10,240, resting on tips (line 1), {income * ~20%} (line 2)`,
+      "",
+      `Missing amounts:`,
+      `  line 3: dividends`,
+      "",
+      `Results that wait for missing amounts:`,
+      `  line 3: all needs dividends (line 3)`,
+      "",
+    ].join("\n")
+}
+
+test "confirming a guess is a change, even if the number is the same" {
+  refreshed = refresh(`{a = 5} {b = a => ~5}`)
+  expect refreshed.text == `{a = 5} {b = a => 5}`
+  expect refreshed.summary == "Changed:\n  line 1: b is 5 (was ~5)\n"
+}
+
+test "notes with nothing to change are left as they are" {
+  text = each("", "Just words.\r\n", `{a = 1.0} {a => 1}`)
+  expect refresh(text) == Refreshed { text, summary: "No result changed.\n", mistakes: [] }
+}
+
+test "a mistake is reported where it was made, and no old number survives it" {
+  refreshed = refresh("\{a = 1 / 0 => 7}\n\{a + 1 => 8}\n\{b = b}\n\{1 / 3}\n\{c}\n\{1 + 1}")
+  expect refreshed.text.lines() == [
+    `{a = 1 / 0 => error}`,
+    `{a + 1 => error}`,
+    `{b = b => error}`,
+    `{1 / 3 => error}`,
+    `{c => error}`,
+    `{1 + 1 => 2}`,
+  ]
+
+  expect refreshed.mistakes.map(mistake => "{mistake.line} {mistake.message}") == [
+    `1 can't work out a: it divides by zero`,
+    `3 can't work out b: it depends on itself`,
+    `4 can't work out {1 / 3}: its digits never end, so say how to round it, as in round(… to 0.01)`,
+    `5 can't work out {c}: nothing is named c`,
+  ]
+}
