@@ -1,10 +1,12 @@
 // Finds the marks in the notes, and writes new results into them.
 import scan { LineIndex }
 import ./mark { Mark }
+import ./sections { Heading, Outline }
 import ./syntax
 
 pub data Notes {
   text: Str,
+  outline: Outline = Outline([]),
   marks: List<Mark> = [],
   named: Map<Text, Size> = Map(),  // The position of the mark that has each name, by its key.
 }
@@ -14,17 +16,26 @@ pub data Mistake { line: Int, message: Text }
 // If a mark can't be read, there's no telling which totals it belongs to. So no result is safe.
 pub data Unreadable { mistakes: List<Mistake> }
 
+const byte_order_mark = "\u{feff}"
 const braces = ascii_set("\{}")
 
 // Every brace is part of a mark unless it follows a backslash, so a slip can't turn an amount into
 // prose and leave it out of its total.
 pub fn read(text: Str) -> Notes fails Unreadable {
-  var notes = Notes { text }, mistakes = List<Mistake>()
+  var notes = Notes { text }, headings = List<Heading>(), mistakes = List<Mistake>()
   lines = LineIndex.new(text)
   var input = scan.new(text)
+  _ = input.eat(byte_order_mark)
+  beginning = input.offset()
   while not input.is_at_end() {
-    if input.eat(`\{`) or input.eat(`\}`) { continue }
     start = input.offset()
+    if start == beginning or text[start - 1] == '\n' {
+      if sections.read_heading(input.rest, lines.line_at(start)) is some(heading) {
+        headings.push(heading)
+      }
+    }
+
+    if input.eat(`\{`) or input.eat(`\}`) { continue }
     if input.eat("}") {
       mistakes.push(Mistake { line: lines.line_at(start), message: stray_brace })
     } else if input.eat("\{") {
@@ -47,6 +58,7 @@ pub fn read(text: Str) -> Notes fails Unreadable {
   }
 
   if not mistakes.is_empty() { fail Unreadable { mistakes } }
+  notes.outline = Outline(headings)
   notes
 }
 
