@@ -9,7 +9,13 @@ pub data Formula {
   has_guess: Bool,  // It has a ~ somewhere.
 }
 
-pub type Reference = name(Text)
+pub type Reference = name(Text) | total(tag: Text, Scope)
+
+// Where a total looks for its tag.
+pub type Scope =
+  | everywhere
+  | here                 // The section that the formula is in.
+  | section(List<Text>)  // A section's title, after those of any that it's inside.
 
 pub type Expression =
   | number(Figure)

@@ -3,7 +3,7 @@
 import scan { Scanner }
 import unicode
 import ./figure { Figure }
-import ./formula { Expression, Formula, Operator, Reference, Rounding, Step }
+import ./formula { Expression, Formula, Operator, Reference, Rounding, Scope, Step }
 import ./mark { Mark, Slot }
 
 const digits = ascii_set("0123456789")
@@ -141,13 +141,40 @@ fn Parser.refer_to(edit self, take reference: Reference) -> Expression {
 
 fn Parser.arguments(edit self, function: Str) -> Expression {
   match function.lower_ascii() {
+    "sum" => @total()
     "min" => @extreme(:min)
     "max" => @extreme(:max)
     "round" => @rounded(:half_up)
     "round_up" => @rounded(:up)
     "round_down" => @rounded(:down)
-    else => fail @input.error("{function} isn't one of min, max, round, round_up and round_down")
+    else =>
+      fail @input.error("{function} isn't one of sum, min, max, round, round_up and round_down")
   }
+}
+
+fn Parser.total(edit self) -> Expression {
+  tag = read_tag(edit @input) else fail expected(edit @input, "a #tag to add up")
+  scope = read_scope(edit @input)
+  @refer_to(:total(tag, scope))
+}
+
+fn read_scope(edit input: Scanner) -> Scope {
+  if eat_keyword(edit input, "here") { return :here }
+  if not eat_keyword(edit input, "in") { return :everywhere }
+
+  var titles: List<Text> = [read_title(edit input)]
+  while input.eat_token("/") { titles.push(read_title(edit input)) }
+  :section(titles)
+}
+
+fn read_title(edit input: Scanner) -> Text {
+  if not input.eat_token("\"") {
+    fail expected(edit input, "a heading in straight double quotes")
+  }
+
+  title = input.eat_until('"')
+  if not input.eat("\"") { fail input.error("this heading has no closing quote") }
+  on_one_line(title)
 }
 
 fn Parser.extreme(edit self, operator: Operator) -> Expression {

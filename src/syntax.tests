@@ -96,3 +96,11 @@ test "a mark with a slip in it is refused" {
   expect complaint(each("", "a =", "a = #x", "a = 1 200", "a = ? + 1", "a-b = 1", "1 #x + 2"))
     is not none
 }
+
+test "a total has a tag, and may name a section" {
+  total = read_mark(`sum(#A) - sum(#b here) + sum(#c-1 in "Ann" / "a => b") #d => 5`, 0)
+  expect total.formula?.references
+    == [:total("a", :everywhere), :total("b", :here), :total("c-1", :section(["Ann", "a => b"]))]
+  expect total.tags == ["d"] and total.slot?.shown == "5"
+  expect complaint(each(`sum(a)`, `sum(#a #b)`, `sum(#a in Ann)`, `sum(#a in "Ann)`)) is not none
+}
