@@ -10,10 +10,11 @@ pub fn refresh(text: Str) -> Refreshed fails Unreadable {
   claim if succeeds { notes.own_words(result.text) == notes.own_words(text) }
 
   found = notes.read(text)
-  outcomes = evaluate.evaluate(links.link(found))
+  nodes = links.link(found)
+  outcomes = evaluate.evaluate(nodes)
   Refreshed {
     text: found.with_results(outcomes.map(outcome => outcome.text())),
-    summary: report.summary(found.marks, outcomes),
+    summary: report.summary(found.marks, nodes, outcomes),
     mistakes: report.mistakes(found.marks, outcomes),
   }
 }

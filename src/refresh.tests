@@ -27,6 +27,9 @@ test "the summary says what changed and what isn't final" {
       `Results that wait for missing amounts:`,
       `  line 3: all needs dividends (line 3)`,
       "",
+      `Tagged, but in no total of that tag:`,
+      `  line 1: #cash on tips`,
+      "",
     ].join("\n")
 }
 
@@ -57,5 +60,16 @@ test "a mistake is reported where it was made, and no old number survives it" {
     `3 can't work out b: it depends on itself`,
     `4 can't work out {1 / 3}: its digits never end, so say how to round it, as in round(… to 0.01)`,
     `5 can't work out {c}: nothing is named c`,
+  ]
+}
+
+test "an amount that its total misses is pointed out" {
+  text = [`# Ann`, `{1 #gift} {a = 2 #gfit} {sum(#gift here) => 1}`, `# Bob`, `{3 #gift}`]
+  expect refresh(text.join("\n")).summary.lines() == [
+    "No result changed.",
+    "",
+    "Tagged, but in no total of that tag:",
+    "  line 2: #gfit on a",
+    `  line 4: #gift on {3 #gift}`,
   ]
 }

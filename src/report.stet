@@ -1,10 +1,11 @@
-// Says in words what a run found. `outcomes` always has one outcome for each mark.
+// Says in words what a run found. `nodes` and `outcomes` have one item for each mark.
+import ./evaluate { Node }
 import ./mark { Mark }
 import ./notes { Mistake }
 import ./outcome { Outcome, Problem }
 
 // Lists what changed, and what isn't final yet.
-pub fn summary(marks: [Mark], outcomes: [Outcome]) -> Text {
+pub fn summary(marks: [Mark], nodes: [Node], outcomes: [Outcome]) -> Text {
   var changed = "", guesses = "", estimates = "", missing = "", waiting = ""
   for at, mark in marks {
     line = "  line {mark.line}:"
@@ -33,6 +34,7 @@ pub fn summary(marks: [Mark], outcomes: [Outcome]) -> Text {
     part("Results that rest on guesses", estimates),
     part("Missing amounts", missing),
     part("Results that wait for missing amounts", waiting),
+    part("Tagged, but in no total of that tag", untotaled(marks, nodes)),
   ]
 
   parts.filter(text => not text.is_empty()).join("\n")
@@ -44,6 +46,29 @@ fn part(heading: Str, lines: Str) -> Text {
 
 fn listed(marks: [Mark], positions: Set<Size>) -> Text {
   positions.keys().sorted().map(at => "{marks[at].label()} (line {marks[at].line})").join(", ")
+}
+
+// A misspelled tag, or an amount under the wrong heading, would otherwise drop out of its total
+// without a word.
+fn untotaled(marks: [Mark], nodes: [Node]) -> Text {
+  var totaled = Map<Text, Set<Size>>()
+  for node in nodes {
+    :linked(formula, inputs) = node else continue
+    for at, reference in formula.references {
+      if reference is :total(tag, _) { totaled.get_or_insert(tag, Set()).extend(inputs[at]) }
+    }
+  }
+
+  var lines = ""
+  for at, mark in marks {
+    for tag in mark.tags {
+      if totaled.get(tag)?.has(at) != true {
+        lines.add("  line {mark.line}: #{tag} on {mark.label()}\n")
+      }
+    }
+  }
+
+  lines
 }
 
 // Lists each mistake where it was made, and not at the results that it spoils.
