@@ -1,0 +1,272 @@
+// Compares whole runs with a slow, plain model of README.md, on notes that are generated. The model
+// uses none of the program's code: it works on the notes before they're written out, in its own
+// unreduced fractions, and finds each value by recursion.
+import big { Integer }
+import random { Rng }
+import ./refresh
+
+type Term =
+  | cents(Int)
+  | guess(Term)
+  | name(Int)                     // The entry at this position, which may not exist.
+  | sum(tag: Int, heading: Int?)  // Under the heading of the entry at this position, or everywhere.
+  | here(tag: Int)
+  | pair(Term, Text, Term)
+  | round(Text, Term, cents: Int)
+
+// One line of the notes, after a heading if `level` isn't 0. With no term, it's a missing amount.
+data Entry { level: Int, term: Term?, tags: List<Int>, old_result: Text? }
+
+fn one_of(edit rng: Rng, choices: [Str]) -> Text { choices[rng.below(choices.size)] }
+
+fn some_term(edit rng: Rng, count: Int, depth: Int) -> Term {
+  match rng.below(if depth == 0 { 6 } else { 12 }) {
+    0 => :cents(rng.below(5) * 50 - 100)
+    1 | 2 => :cents(rng.below(1_000_000))
+    3 | 4 => :name(rng.below(count + 1))
+    5 => match rng.below(4) {
+      0 => :sum(rng.below(2), rng.below(count))
+      1 => :here(rng.below(2))
+      else => :sum(rng.below(2), none)
+    }
+    6 => :guess(some_term(edit rng, count, depth - 1))
+    7 => {
+      function = one_of(edit rng, ["round", "round_up", "round_down"])
+      :round(function, some_term(edit rng, count, depth - 1), [1, 100, 5000][rng.below(3)])
+    }
+    else => {
+      left = some_term(edit rng, count, depth - 1)
+      operator = one_of(edit rng, ["+", "-", "*", "/", "min", "max"])
+      :pair(left, operator, some_term(edit rng, count, depth - 1))
+    }
+  }
+}
+
+// Most entries are amounts, or nearly every result would be spoiled by a cycle.
+fn some_entry(edit rng: Rng, count: Int) -> Entry {
+  kind = rng.below(20)
+  term: Term? = match kind {
+    0 => none
+    1..=3 => :guess(:cents(rng.below(10_000)))
+    4..=11 => :cents(rng.below(10_000) - 2_000)
+    else => some_term(edit rng, count, 2)
+  }
+
+  var tags = List<Int>()
+  for tag in 0..2 {
+    if rng.below(if kind < 12 { 2 } else { 10 }) == 0 { tags.push(tag) }
+  }
+
+  old_result: Text? = if rng.below(2) == 0 {
+    one_of(edit rng, ["7", "~1,000.50", "?"])
+  } else {
+    none
+  }
+
+  Entry { level: max(rng.below(6) - 2, 0), term, tags, old_result }
+}
+
+fn money(cents: Int) -> Text {
+  sign = if cents < 0 { "-" } else { "" }
+  "{sign}{(cents.abs() / 100).with_commas()}.{(cents.abs() % 100).zero_pad(2)}"
+}
+
+fn written(term: Term) -> Text {
+  match term {
+    :cents(cents) => money(cents)
+    :guess(inner) => "~{written(inner)}"
+    :name(at) => "N{at}"
+    :sum(tag, some(at)) => "sum(#t{tag} in \"Part {at}\")"
+    :sum(tag, none) => "sum(#t{tag})"
+    :here(tag) => "sum(#t{tag} here)"
+    :pair(left, operator, right) if operator.size == 1 =>
+      "({written(left)} {operator} {written(right)})"
+    :pair(left, function, right) => "{function}({written(left)}, {written(right)})"
+    :round(function, inner, cents) => "{function}({written(inner)} to {money(cents)})"
+  }
+}
+
+fn write_notes(entries: [Entry], result_of: fn(Int) -> Text?) -> Text {
+  var text = ""
+  for at, entry in entries {
+    if entry.level > 0 { text.add("{"#".repeat(entry.level)} Part {at}\n") }
+    text.add("Née => 5, \\\{x\\} \{n{at} = {entry.term.map(term => written(term)) else "?"}")
+    for tag in entry.tags { text.add(" #t{tag}") }
+    if result_of(at) is some(shown) { text.add(" => {shown}") }
+    text.add("} #t0 ~ \r\n")
+  }
+
+  text
+}
+
+data Ratio { top: Integer, bottom: Integer }
+type Value = number(Ratio, is_guess: Bool) | missing | error
+
+data BadArithmetic {}
+
+fn of_cents(cents: Int) -> Ratio {
+  Ratio { top: Integer.from_int(cents), bottom: Integer.from_int(100) }
+}
+
+fn arithmetic(a: Ratio, operator: Str, b: Ratio) -> Ratio {
+  (left, right, bottom) = (a.top.mul(b.bottom), b.top.mul(a.bottom), a.bottom.mul(b.bottom))
+  match operator {
+    "+" => Ratio { top: left.add(right), bottom }
+    "-" => Ratio { top: left.sub(right), bottom }
+    "*" => Ratio { top: a.top.mul(b.top), bottom }
+    "/" if right.is_zero() => fail BadArithmetic {}
+    "/" => Ratio { top: left.mul_int(right.sign()), bottom: right.abs() }
+    "min" => if left.compare(right) < 0 { a } else { b }
+    else => if left.compare(right) > 0 { a } else { b }
+  }
+}
+
+fn divide(top: Integer, bottom: Integer) -> big.Division {
+  top.div_rem_truncated(bottom) else panic("no ratio has 0 at the bottom")
+}
+
+fn rounded(function: Str, number: Ratio, cents: Int) -> Ratio {
+  bottom = number.bottom.mul_int(cents)
+  units = divide(number.top.abs().mul_int(100), bottom)
+  goes_up = match function {
+    "round_up" => not units.remainder.is_zero()
+    "round_down" => false
+    else => units.remainder.mul_int(2).compare(bottom) >= 0
+  }
+
+  size = units.quotient.add_int(if goes_up { 1 } else { 0 })
+  Ratio { ..of_cents(0), top: size.mul_int(cents * number.top.sign()) }
+}
+
+// Long division, which gives up on digits that don't end.
+fn digits(number: Ratio) -> Text? {
+  whole = divide(number.top.abs(), number.bottom)
+  var rest = whole.remainder, decimals = ""
+  while not rest.is_zero() {
+    if decimals.size > number.bottom.magnitude.bit_length() { return none }
+    next = divide(rest.mul_int(10), number.bottom)
+    decimals.add("{next.quotient}")
+    rest = next.remainder
+  }
+
+  var text = "{whole.quotient}", at = text.size - 3
+  while at > 0 {
+    text.insert(at, ",")
+    at -= 3
+  }
+
+  if not decimals.is_empty() { text.add(".{decimals.pad_end(2, '0')}") }
+  if number.top.negative { "-{text}" } else { text }
+}
+
+fn is_under(entries: [Entry], at: Int, heading: Int) -> Bool {
+  level = entries[heading].level
+  level > 0 and heading <= at and not entries[heading + 1..at + 1].any(e => 0 < e.level <= level)
+}
+
+// The entries that a name or a total in the entry at `at` stands for.
+fn meant(entries: [Entry], at: Int, term: Term) -> List<Int> {
+  var found = List<Int>()
+  for other, entry in entries {
+    is_meant = match term {
+      :name(position) => other == position
+      :sum(tag, heading) =>
+        entry.tags.has(tag) and (heading.map(it => is_under(entries, other, it)) else true)
+      :here(tag) => {
+        heading = entries[..at + 1].find_last_where(above => above.level > 0)
+        entry.tags.has(tag) and (heading.map(it => is_under(entries, other, it)) else true)
+      }
+      else => false
+    }
+
+    if is_meant { found.push(other) }
+  }
+
+  found
+}
+
+fn references(term: Term) -> List<Term> {
+  match term {
+    :cents(_) => []
+    :guess(inner) | :round(_, inner, _) => references(inner)
+    :pair(left, _, right) => references(left) + references(right)
+    else => [term]
+  }
+}
+
+// The value of a term whose inputs all have numbers, and whether it rests on a guess.
+fn number_of(entries: [Entry], at: Int, term: Term, values: Map<Int, Value>) -> (Ratio, Bool)
+    fails BadArithmetic {
+  match term {
+    :cents(cents) => (of_cents(cents), false)
+    :guess(inner) => (number_of(entries, at, inner, values).0, true)
+    :round(function, inner, cents) => {
+      (number, is_guess) = number_of(entries, at, inner, values)
+      (rounded(function, number, cents), is_guess)
+    }
+    :pair(left, operator, right) => {
+      (a, b) = (number_of(entries, at, left, values), number_of(entries, at, right, values))
+      (arithmetic(a.0, operator, b.0), a.1 or b.1)
+    }
+    else => {
+      var total = of_cents(0), has_guess = false
+      for other in meant(entries, at, term) {
+        :number(number, is_guess) = values[other] else panic("every input has a number")
+        total = arithmetic(total, "+", number)
+        has_guess = has_guess or is_guess
+      }
+
+      (total, has_guess)
+    }
+  }
+}
+
+// `path` has the entries that are waiting for this one.
+fn value_of(entries: [Entry], at: Int, path: List<Int>) -> Value {
+  term = entries[at].term else return :missing
+  if path.has(at) { return :error }
+  var values = Map<Int, Value>()
+  for reference in references(term) {
+    inputs = meant(entries, at, reference)
+    if inputs.is_empty() { return :error }
+    for input in inputs {
+      values[input] = value_of(entries, input, path + [at])
+      if values[input] is :error { return :error }
+    }
+  }
+
+  if values.any((_, value) => value is :missing) { return :missing }
+  (number, is_guess) = number_of(entries, at, term, values) catch _ { return :error }
+  if digits(number) is none { :error } else { :number(number, is_guess) }
+}
+
+fn is_amount(term: Term) -> Bool {
+  if term is :guess(inner) { is_amount(inner) } else { term is :cents(_) }
+}
+
+fn expected_result(entries: [Entry], at: Int) -> Text? {
+  entry = entries[at]
+  if entry.old_result is none and (entry.term.map(term => is_amount(term)) else true) {
+    return none
+  }
+
+  match value_of(entries, at, []) {
+    :number(number, is_guess) => (if is_guess { "~" } else { "" }) + (try digits(number))
+    :missing => "?"
+    :error => "error"
+  }
+}
+
+test "a run agrees with the model, and a second run changes nothing" (seed: u64) {
+  var rng = random.new(seed), entries = List<Entry>()
+  count = 1 + rng.below(12)
+  for _ in 0..count { entries.push(some_entry(edit rng, count)) }
+
+  expected = write_notes(entries, at => expected_result(entries, at))
+  first = refresh.refresh(write_notes(entries, at => entries[at].old_result))
+  expect first.text == expected
+  expect first.mistakes.is_empty() == not expected.contains("=> error")
+
+  second = refresh.refresh(first.text)
+  expect second.text == expected and second.summary.starts_with("No result changed.\n")
+}
