@@ -73,3 +73,42 @@ test "an amount that its total misses is pointed out" {
     `  line 4: #gift on {3 #gift}`,
   ]
 }
+
+const sample = "# Ann é\r\n\\\{ \{a = ~$1,200.5 #t} \{? #u}\n"
+  + `## B {c = round(a / 3 to 0.01) - min(-2, 5%) => ~1} {sum(#t in "Ann é" / "B") + sum(#u here)}`
+
+const slips: List<Text> = [
+  "",
+  " ",
+  "\n",
+  "\{",
+  "}",
+  `\`,
+  "=>",
+  "=",
+  "\"",
+  "#",
+  "~",
+  "?",
+  "é",
+  "0",
+  ",",
+]
+
+test "a slip anywhere is refused, or gives notes that a second run leaves alone" {
+  chars = sample.char_list().map(c => "{c}")
+  for at in 0..chars.size {
+    for slip in slips {
+      for removed in 0..2 {
+        text = chars[..at].join("") + slip + chars[at + removed..].join("")
+        first = refresh(text) catch _ { continue }
+        expect refresh(first.text).text == first.text
+      }
+    }
+  }
+}
+
+test "any text is refused or refreshed" (before: Text, inside: Text, after: Text) {
+  first = refresh("{before}\{{inside}}{after}") catch _ { return }
+  expect refresh(first.text).text == first.text
+}
