@@ -257,11 +257,7 @@ fn expected_result(entries: [Entry], at: Int) -> Text? {
   }
 }
 
-test "a run agrees with the model, and a second run changes nothing" (seed: u64) {
-  var rng = random.new(seed), entries = List<Entry>()
-  count = 1 + rng.below(12)
-  for _ in 0..count { entries.push(some_entry(edit rng, count)) }
-
+fn compare_with_model(entries: [Entry]) {
   expected = write_notes(entries, at => expected_result(entries, at))
   first = refresh.refresh(write_notes(entries, at => entries[at].old_result))
   expect first.text == expected
@@ -269,4 +265,28 @@ test "a run agrees with the model, and a second run changes nothing" (seed: u64)
 
   second = refresh.refresh(first.text)
   expect second.text == expected and second.summary.starts_with("No result changed.\n")
+}
+
+test "a run agrees with the model, and a second run changes nothing" (seed: u64) {
+  var rng = random.new(seed), entries = List<Entry>()
+  count = 1 + rng.below(12)
+  for _ in 0..count { entries.push(some_entry(edit rng, count)) }
+  compare_with_model(entries)
+}
+
+// Those notes are mostly about what depends on what. These have deep formulas, over amounts that
+// all have numbers.
+test "arithmetic agrees with the model" (seed: u64) {
+  var rng = random.new(seed), entries = List<Entry>()
+  for at in 0..24 {
+    term = if at < 4 { Term.cents(rng.below(20_000) - 10_000) } else { some_term(edit rng, 3, 3) }
+    entries.push(Entry {
+      level: 0,
+      term,
+      tags: if at < 4 { [at % 2] } else { [] },
+      old_result: none,
+    })
+  }
+
+  compare_with_model(entries)
 }

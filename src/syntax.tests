@@ -35,6 +35,7 @@ test "a number is rounded once, to the unit that's asked for" {
   expect answer("round(200 / 3 to 0.01)") == "66.67"
   expect answer("round_up(2,001 to $1,000)") == "3,000"
   expect answer("round_up(2,000 to 1,000)") == "2,000"
+  expect answer("round_up(-0.001 to 0.01)") == "-0.01"
   expect answer("round_down(-149.99 to 50)") == "-100"
 }
 
