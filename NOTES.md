@@ -20,3 +20,21 @@ ones that the owner is likeliest to want otherwise.
    nothing.
 6. A total counts everything with its tag in its section once, and nothing else.
 7. A crash or a full disk leaves the old notes or the new ones, and a dry run writes nothing.
+
+## Other rules that a user would notice
+- A result shows every digit that it has, with commas between thousands. A whole number has no
+  decimals, and any other has at least two. Amounts are never reformatted.
+- `$`, `£` or `€` may come before a number, and mean nothing: currencies aren't told apart, and
+  results have no sign for one.
+- A number that could be misread is refused, such as `12,50`, `1.234,56`, `.5` or `(500)`.
+- A mark may wrap over lines. It belongs to the line and the section where it begins.
+- Tags may have `-` and may begin with a digit, as `#w-2` and `#1099` do.
+- A heading's title stops at its first `{`. Underlined headings aren't headings, and backticks and
+  code fences hide nothing. Above the first heading, `here` is the whole of the notes.
+- Anything after `=>` that doesn't look like a result is refused, and not overwritten.
+- A plain amount shows no result, unless it already has a `=>`.
+- Gaining or losing a `~` is reported as a change.
+- `error` wins over `?`. A result with no number isn't listed as resting on a guess, but every guess
+  is listed.
+- The notes have to be UTF-8. Line endings and a byte-order mark are kept.
+- A formula may nest 500 deep, so that it can't overflow the stack. There's no other limit.

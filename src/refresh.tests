@@ -112,3 +112,10 @@ test "any text is refused or refreshed" (before: Text, inside: Text, after: Text
   first = refresh("{before}\{{inside}}{after}") catch _ { return }
   expect refresh(first.text).text == first.text
 }
+
+const example: [u8] = embed "../example/taxes.md"
+
+test "the example is up to date" {
+  text = example.utf8() else panic("the example is text")
+  expect refresh(text).text == text and refresh(text).mistakes.is_empty()
+}
