@@ -81,8 +81,8 @@ couldn't be printed.
 **Checked on every run,** before anything is saved: nothing but the results differs from the old text.
 
 **Only tested:** reading marks and headings, looking up names and sections, putting the operations
-together as a formula says, writing digits into the right place, that a result gets a number
-whenever it can, and the report. Whole runs are compared with a separate, plain model on generated
-notes. Simulations check that a crash, a power cut, a failing disk or a second run at the same time
+together as a formula or a total says, writing digits into the right place, that a result gets a
+number whenever it can, and the report. Whole runs are compared with a separate, plain model on
+generated notes. Simulations check that a crash, a power cut, a failing disk or a second run at the same time
 leaves the old notes or the new ones. If an editor saves during a run, its version is kept, unless
 it saves in the instant before the refreshed file takes the old one's place.

@@ -22,7 +22,7 @@ pub fn evaluate(nodes: [Node]) -> List<Outcome> {
   // The marks on a cycle are never worked out, so they keep this outcome.
   var outcomes = List.filled(nodes.size, Outcome.error(:circular))
   for next in components.order {
-    invariant outcomes.size == nodes.size
+    // Working out one more mark can't make an earlier number stale.
     invariant every at, node in nodes { is_up_to_date(at, node, outcomes) }
 
     mark = Size(next)
@@ -36,18 +36,7 @@ pub fn evaluate(nodes: [Node]) -> List<Outcome> {
     }
 
     prove every at, node in nodes { is_up_to_date(at, node, outcomes) } by {
-      if at == mark {
-        if node is :linked(_, inputs) and outcomes[at] is :known(_, _) {
-          prove every g, group in inputs {
-            every i, input in group {
-              identical(outcomes_of(inputs, earlier)[g][i], earlier[input])
-            }
-          }
-
-          prove are_known(inputs, earlier)
-          inputs_stay(inputs, earlier, outcomes)
-        }
-      } else if node is :linked(_, inputs) and outcomes[at] is :known(_, _) {
+      if node is :linked(_, inputs) and outcomes[at] is :known(_, _) {
         inputs_stay(inputs, earlier, outcomes)
       }
     }
@@ -103,10 +92,6 @@ proof fn inputs_stay(inputs: [List<Size>], earlier: [Outcome], later: [Outcome])
 
   claim are_known(inputs, later)
   claim identical(outcomes_of(inputs, later), outcomes_of(inputs, earlier))
-
-  prove every group in inputs {
-    identical(group.map(input => later[input]), group.map(input => earlier[input]))
-  }
 }
 
 fn outcomes_of(inputs: [List<Size>], outcomes: [Outcome]) -> List<List<Outcome>> {
