@@ -86,12 +86,17 @@ fn written(term: Term) -> Text {
   }
 }
 
+fn definition(entries: [Entry], at: Int) -> Text {
+  entry = entries[at]
+  tags = entry.tags.map(tag => " #t{tag}").join("")
+  "n{at} = {entry.term.map(term => written(term)) else "?"}{tags}"
+}
+
 fn write_notes(entries: [Entry], result_of: fn(Int) -> Text?) -> Text {
   var text = ""
   for at, entry in entries {
     if entry.level > 0 { text.add("{"#".repeat(entry.level)} Part {at}\n") }
-    text.add("Née => 5, \\\{x\\} \{n{at} = {entry.term.map(term => written(term)) else "?"}")
-    for tag in entry.tags { text.add(" #t{tag}") }
+    text.add("Née => 5, \\\{x\\} \{{definition(entries, at)}")
     if result_of(at) is some(shown) { text.add(" => {shown}") }
     text.add("} #t0 ~ \r\n")
   }
@@ -257,14 +262,161 @@ fn expected_result(entries: [Entry], at: Int) -> Text? {
   }
 }
 
+fn line_of(entries: [Entry], at: Int) -> Int {
+  at + 1 + entries[..at + 1].count(entry => entry.level > 0)
+}
+
+fn has_guess(term: Term) -> Bool {
+  match term {
+    :guess(_) => true
+    :round(_, inner, _) => has_guess(inner)
+    :pair(left, _, right) => has_guess(left) or has_guess(right)
+    else => false
+  }
+}
+
+fn is_guess(entry: Entry) -> Bool { entry.term is some(term) and has_guess(term) }
+
+fn references_of(entry: Entry) -> List<Term> { entry.term.map(term => references(term)) else [] }
+
+// The first of an entry's references that stands for nothing.
+fn unknown_in(entries: [Entry], at: Int) -> Term? {
+  references_of(entries[at]).filter(term => meant(entries, at, term).is_empty()).first()
+}
+
+// A formula with an unknown reference needs nothing, since it's never worked out.
+fn inputs_of(entries: [Entry], at: Int) -> List<Int> {
+  if unknown_in(entries, at) is not none { return [] }
+  references_of(entries[at]).flat_map(term => meant(entries, at, term))
+}
+
+// All that an entry needs, however indirectly.
+fn needs_of(entries: [Entry], at: Int) -> Set<Int> {
+  var needs = Set<Int>(), waiting = inputs_of(entries, at)
+  while waiting.pop() is some(next) {
+    if needs.add(next) { waiting.append(inputs_of(entries, next)) }
+  }
+
+  needs
+}
+
+// Names each entry of some kind that this one is or needs.
+fn behind(entries: [Entry], at: Int, is_wanted: fn(Entry) -> Bool) -> Text {
+  needs = needs_of(entries, at)
+  var names = List<Text>()
+  for other, entry in entries {
+    if is_wanted(entry) and (other == at or needs.has(other)) {
+      names.push("n{other} (line {line_of(entries, other)})")
+    }
+  }
+
+  names.join(", ")
+}
+
+fn is_totaled(entries: [Entry], at: Int, tag: Int) -> Bool {
+  for other, entry in entries {
+    if unknown_in(entries, other) is not none { continue }
+    for term in references_of(entry) {
+      :sum(wanted, _) | :here(wanted) = term else continue
+      if wanted == tag and meant(entries, other, term).has(at) { return true }
+    }
+  }
+
+  false
+}
+
+fn report_part(entries: [Entry], heading: Str, remarks_on: fn(Int) -> List<Text>) -> Text {
+  var lines = ""
+  for at in 0..entries.size {
+    for remark in remarks_on(at) { lines.add("  line {line_of(entries, at)}: {remark}\n") }
+  }
+
+  if lines.is_empty() { "" } else { "\n{heading}:\n{lines}" }
+}
+
+fn expected_changes(entries: [Entry], results: [Text?]) -> Text {
+  changes = report_part(entries, "Changed", at => {
+    result = results[at] else return []
+    old_result = entries[at].old_result else return ["n{at} is {result} (new)"]
+    if result == old_result { [] } else { ["n{at} is {result} (was {old_result})"] }
+  })
+
+  if changes.is_empty() { "No result changed.\n" } else { changes.trim_start() }
+}
+
+// The rest of the report, which says what isn't final.
+fn expected_warnings(entries: [Entry], results: [Text?]) -> Text {
+  guesses = report_part(entries, "Guesses", at => {
+    if is_guess(entries[at]) { [definition(entries, at)] } else { [] }
+  })
+
+  estimates = report_part(entries, "Results that rest on guesses", at => {
+    result = results[at] else return []
+    if not result.starts_with("~") { return [] }
+    ["n{at} is {result}, resting on {behind(entries, at, is_guess)}"]
+  })
+
+  missing = report_part(entries, "Missing amounts", at => {
+    if entries[at].term is none { ["n{at}"] } else { [] }
+  })
+
+  waiting = report_part(entries, "Results that wait for missing amounts", at => {
+    if entries[at].term is none or results[at] != "?" { return [] }
+    ["n{at} needs {behind(entries, at, entry => entry.term is none)}"]
+  })
+
+  untotaled = report_part(entries, "Tagged, but in no total of that tag", at => {
+    entries[at].tags.filter(tag => not is_totaled(entries, at, tag)).map(tag => "#t{tag} on n{at}")
+  })
+
+  guesses + estimates + missing + waiting + untotaled
+}
+
+fn complaint_about(entries: [Entry], unknown: Term) -> Text {
+  match unknown {
+    :name(at) => "nothing is named N{at}"
+    :sum(_, some(at)) if entries[at].level == 0 => "there's no section \"Part {at}\""
+    :sum(tag, some(at)) => "nothing in \"Part {at}\" is tagged #t{tag}"
+    :sum(tag, none) => "nothing in the notes is tagged #t{tag}"
+    :here(tag) => "nothing in this section is tagged #t{tag}"
+    else => panic("only a reference can be unknown")
+  }
+}
+
+// What's wrong with this entry itself, and not with something that it needs.
+fn mistake_in(entries: [Entry], at: Int) -> Text? {
+  term = try entries[at].term
+  if unknown_in(entries, at) is some(unknown) { return complaint_about(entries, unknown) }
+  if needs_of(entries, at).has(at) { return "it depends on itself" }
+  values = Map.of(inputs_of(entries, at), input => (input, value_of(entries, input, [])))
+  if values.any((_, value) => value is :missing | :error) { return none }
+  (number, _) = number_of(entries, at, term, values) catch _ { return "it divides by zero" }
+  if digits(number) is not none { return none }
+  "its digits never end, so say how to round it, as in round(… to 0.01)"
+}
+
+fn expected_mistakes(entries: [Entry]) -> List<Text> {
+  var mistakes = List<Text>()
+  for at in 0..entries.size {
+    reason = mistake_in(entries, at) else continue
+    mistakes.push("{line_of(entries, at)}: can't work out n{at}: {reason}")
+  }
+
+  mistakes
+}
+
 fn compare_with_model(entries: [Entry]) {
-  expected = write_notes(entries, at => expected_result(entries, at))
+  results = List.filled_by(entries.size, at => expected_result(entries, at))
+  expected = write_notes(entries, at => results[at])
+  warnings = expected_warnings(entries, results)
   first = refresh.refresh(write_notes(entries, at => entries[at].old_result))
   expect first.text == expected
+  expect first.summary == expected_changes(entries, results) + warnings
+  expect first.mistakes.map(it => "{it.line}: {it.message}") == expected_mistakes(entries)
   expect first.mistakes.is_empty() == not expected.contains("=> error")
 
   second = refresh.refresh(first.text)
-  expect second.text == expected and second.summary.starts_with("No result changed.\n")
+  expect second.text == expected and second.summary == "No result changed.\n" + warnings
 }
 
 test "a run agrees with the model, and a second run changes nothing" (seed: u64) {
@@ -285,6 +437,24 @@ test "arithmetic agrees with the model" (seed: u64) {
       term,
       tags: if at < 4 { [at % 2] } else { [] },
       old_result: none,
+    })
+  }
+
+  compare_with_model(entries)
+}
+
+// And these have several totals of each tag, over many guesses or many missing amounts.
+test "the report agrees with the model when many amounts aren't final" (seed: u64) {
+  var rng = random.new(seed), entries = List<Entry>()
+  has_gaps = rng.below(2) == 0
+  for _ in 0..20 {
+    entry = some_entry(edit rng, 20)
+    tag = rng.below(2)
+    entries.push(match rng.below(8) {
+      0 => Entry { ..entry, term: :here(tag), tags: [] }
+      1 => Entry { ..entry, term: :pair(:name(rng.below(20)), "+", :sum(tag, none)), tags: [] }
+      2..=4 if has_gaps => Entry { ..entry, term: none, tags: [tag] }
+      else => Entry { ..entry, term: :guess(:cents(rng.below(10_000))), tags: [tag] }
     })
   }
 

@@ -74,6 +74,19 @@ test "an amount that its total misses is pointed out" {
   ]
 }
 
+test "an amount isn't pointed out if any one of several totals counts it" {
+  text = "# Ann\n\{1 #gift} \{sum(#gift here) => 1}\n# Bob\n\{3 #gift} \{sum(#gift here) => 3}"
+  expect refresh(text).summary == "No result changed.\n"
+}
+
+test "every guess or missing amount behind a result is named, in the order of the notes" {
+  (amount, remark) = each(("~1", "all is ~300, resting on"), ("?", "all needs"))
+  amounts = List.filled_by(300, at => "\{n{at} = {amount} #t{at % 2}}\n").join("")
+  names = List.filled_by(300, at => "n{at} (line {at + 1})").join(", ")
+  summary = refresh(amounts + `{all = sum(#t1) + sum(#t0)}`).summary
+  expect summary.lines().has("  line 301: {remark} {names}")
+}
+
 const sample = "# Ann é\r\n\\\{ \{a = ~$1,200.5 #t} \{? #u}\n"
   + `## B {c = round(a / 3 to 0.01) - min(-2, 5%) => ~1} {sum(#t in "Ann é" / "B") + sum(#u here)}`
 
