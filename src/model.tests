@@ -63,7 +63,8 @@ fn some_entry(edit rng: Rng, count: Int) -> Entry {
     none
   }
 
-  Entry { level: max(rng.below(6) - 2, 0), term, tags, old_result }
+  level = if rng.below(2) == 0 { 0 } else { 1 + rng.below(6) }
+  Entry { level, term, tags, old_result }
 }
 
 fn money(cents: Int) -> Text {

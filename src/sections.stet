@@ -13,9 +13,31 @@ type Section { key: Text, span: Span, level: Int, parent: Size? }
 
 pub type Outline { sections: List<Section>, by_key: Map<Text, List<Size>> }
 
+// Whether the text begins with `indent` spaces and `level` #s, and then whitespace or its end.
+spec fn begins_with_hashes(text: [u8], indent: Int, level: Int) -> Bool {
+  end = indent + level
+  0 <= indent <= end <= text.size
+    and (every at in 0..indent { text[at] == ' ' })
+    and (every at in indent..end { text[at] == '#' })
+    and (end == text.size or text[end].is_space())
+}
+
 // Reads a heading from the start of `text`. Its title stops at a mark, so that refreshing a result
 // can't rename a section.
 pub fn read_heading(text: Str, line: Int) -> Heading? {
+  // As in Markdown, a heading has one to six #s, after at most three spaces.
+  claim every spaces in 0..=3 {
+    every hashes in 1..=6 {
+      if begins_with_hashes(text, spaces, hashes) { result?.level == hashes }
+    }
+  }
+
+  claim if result is some(heading) {
+    heading.line == line
+      and 1 <= heading.level <= 6
+      and any spaces in 0..=3 { begins_with_hashes(text, spaces, heading.level) }
+  }
+
   indent = text.skip(0, " ")
   after = text.skip(indent, "#")
   level = after - indent

@@ -14,6 +14,13 @@ test "a heading is as in Markdown" {
   expect read_heading(each("#tag", "    # code", "####### seven", "a # b", "\n# next"), 1) is none
 }
 
+test "a heading of any level begins a section, and ends one of the same level" {
+  prefix = " ".repeat(each(0..4)) + "#".repeat(each(1..7))
+  outline = outline_of(["{prefix} Ann", "text", "{prefix} Bob"])
+  expect outline.find(["Ann"]) == [Span { first: 1, end: 3 }]
+  expect outline.around(3) == Span { first: 3, end: whole.end }
+}
+
 test "a section includes its subsections" {
   expect household().find(["ANN"]) == [Span { first: 2, end: 7 }]
   expect household().find(["Work"]) == [Span { first: 3, end: 6 }]
@@ -38,4 +45,41 @@ test "a byte-order mark doesn't hide the first heading" {
 
 test "a tag that wraps onto a new line isn't a heading" {
   expect outline_of([`{5`, `#ann}`]).find(["ann"]).is_empty()
+}
+
+type Level = Int where 1 <= it <= 6
+type Title = ann | bob | gifts  // With so few, sections often share a title.
+
+// The lines of the section whose heading is at `at`, if each line is a heading.
+fn plain_span(headings: [(Level, Title)], at: Int) -> Span {
+  later = headings[at + 1..].find_where(heading => heading.0 <= headings[at].0)
+  Span { first: at + 1, end: later.map(distance => at + 2 + distance) else whole.end }
+}
+
+// Tries every choice of outer sections.
+fn has_path(headings: [(Level, Title)], at: Int, path: [Title]) -> Bool {
+  if headings[at].1 != path[path.size - 1] { return false }
+  if path.size == 1 { return true }
+  for outer in 0..at {
+    is_around = at + 1 < plain_span(headings, outer).end
+    if is_around and has_path(headings, outer, path[..path.size - 1]) { return true }
+  }
+
+  false
+}
+
+test "sections are found as a plain search finds them" (headings: List<(Level, Title)>) {
+  lines = headings.map(((level, title)) => "{"#".repeat(level)} {title.name}")
+  outline = notes.read(lines.join("\n")).outline
+  for at in 0..headings.size { expect outline.around(at + 1) == plain_span(headings, at) }
+
+  titles = [each(Title.all), each(Title.all), each(Title.all)]
+  for size in 1..=3 {
+    var expected = List<Span>()
+    for at in 0..headings.size {
+      if has_path(headings, at, titles[..size]) { expected.push(plain_span(headings, at)) }
+    }
+
+    expect outline.find(titles[..size].map(title => "{title.name}")) == expected
+  }
 }
