@@ -2,11 +2,14 @@
 import big { Integer, Nat }
 import system
 import ./fraction { Fraction }
+import ./ratio { Ratio }
 
 // The value is units / 10^places.
 pub data Figure { units: Integer, places: Size }
 
 pub spec fn Figure.scale(self) -> Int { big.power(10, @places) }
+
+pub spec fn Figure.ratio(self) -> Ratio { Ratio { top: @units.value(), bottom: @scale() } }
 
 pub fn Figure.one() -> Figure { Figure { units: Integer.from_int(1), places: 0 } }
 
@@ -17,7 +20,7 @@ fn power_of_ten(exponent: Size) -> Integer {
 }
 
 pub fn Figure.fraction(self) -> Fraction {
-  claim result.equals(@units.value(), @scale())
+  claim result.is_exactly(@ratio())
 
   Fraction(@units, power_of_ten(@places))
 }

@@ -3,12 +3,17 @@
 //
 // The claims compare fractions by cross-multiplying: a/b equals c/d when a * d == c * b.
 import big { Integer }
+import ./ratio { Ratio }
 
 pub type Fraction { pub readonly numerator: Integer, pub readonly denominator: Integer }
   claim @denominator.value() > 0
 
 pub spec fn Fraction.top(self) -> Int { @numerator.value() }
 pub spec fn Fraction.bottom(self) -> Int { @denominator.value() }
+
+pub spec fn Fraction.ratio(self) -> Ratio { Ratio { top: @top(), bottom: @bottom() } }
+
+pub spec fn Fraction.is_exactly(self, number: Ratio) -> Bool { @ratio().is_same(number) }
 
 // Whether this is exactly top / bottom.
 pub spec fn Fraction.equals(self, top: Int, bottom: Int) -> Bool {

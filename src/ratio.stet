@@ -1,0 +1,99 @@
+// Schoolbook arithmetic on fractions, which the claims use to say what number a formula gives.
+// None of it runs, and it shares nothing with the code that it judges.
+import big
+
+// The number top / bottom, which needn't be in its lowest terms.
+pub spec data Ratio { top: Int, bottom: Int }
+
+pub spec fn Ratio.is_same(self, other: Ratio) -> Bool {
+  @bottom > 0 and other.bottom > 0 and @top * other.bottom == other.top * @bottom
+}
+
+pub spec fn Ratio.is_below(self, other: Ratio) -> Bool { @top * other.bottom < other.top * @bottom }
+
+pub spec fn Ratio.negated(self) -> Ratio { Ratio { top: -@top, bottom: @bottom } }
+
+pub spec fn Ratio.plus(self, other: Ratio) -> Ratio {
+  Ratio { top: @top * other.bottom + other.top * @bottom, bottom: @bottom * other.bottom }
+}
+
+pub spec fn Ratio.times(self, other: Ratio) -> Ratio {
+  Ratio { top: @top * other.top, bottom: @bottom * other.bottom }
+}
+
+pub spec fn Ratio.inverse(self) -> Ratio {
+  if @top < 0 {
+    Ratio { top: -@bottom, bottom: -@top }
+  } else {
+    Ratio { top: @bottom, bottom: @top }
+  }
+}
+
+// The whole number on one side of this or the other, as `rounding` says.
+pub spec fn Ratio.rounded(self, rounding: Round) -> Ratio {
+  claim result.bottom == 1
+  claim if @bottom > 0 { big.is_rounded_quotient(result.top, @top, @bottom, rounding) }
+
+  below = if @bottom > 0 { @top.floor_div(@bottom) } else { 0 }
+  is_down = big.is_rounded_quotient(below, @top, @bottom, rounding)
+  Ratio { top: if is_down { below } else { below + 1 }, bottom: 1 }
+}
+
+// The lemmas below say that an answer doesn't depend on how its numbers are written, so the code is
+// free to cancel common factors.
+
+pub proof fn same_is_transitive(a: Ratio, b: Ratio, c: Ratio) {
+  require a.is_same(b), b.is_same(c)
+  claim a.is_same(c)
+}
+
+pub proof fn same_sums(a: Ratio, b: Ratio, c: Ratio, d: Ratio) {
+  require a.is_same(c), b.is_same(d)
+  claim a.plus(b).is_same(c.plus(d))
+}
+
+pub proof fn same_products(a: Ratio, b: Ratio, c: Ratio, d: Ratio) {
+  require a.is_same(c), b.is_same(d)
+  claim a.times(b).is_same(c.times(d))
+}
+
+pub proof fn same_inverses(a: Ratio, b: Ratio) {
+  require a.is_same(b)
+  claim (a.top == 0) == (b.top == 0)
+  claim if a.top != 0 { a.inverse().is_same(b.inverse()) }
+}
+
+pub proof fn same_order(a: Ratio, b: Ratio, c: Ratio, d: Ratio) {
+  require a.is_same(c), b.is_same(d)
+  claim a.is_below(b) == c.is_below(d)
+}
+
+pub proof fn same_rounding(whole: Int, a: Ratio, b: Ratio, rounding: Round) {
+  require a.is_same(b), big.is_rounded_quotient(whole, a.top, a.bottom, rounding)
+  claim whole == b.rounded(rounding).top
+
+  spec ours = whole * a.bottom - a.top
+  spec theirs = whole * b.bottom - b.top
+  prove ours * b.bottom == theirs * a.bottom
+  same_signs(a.top, a.bottom, b.top, b.bottom)
+  same_signs(ours, a.bottom, theirs, b.bottom)
+  same_signs(ours - a.bottom, a.bottom, theirs - b.bottom, b.bottom)
+  same_signs(ours + a.bottom, a.bottom, theirs + b.bottom, b.bottom)
+  same_signs(2 * ours - a.bottom, a.bottom, 2 * theirs - b.bottom, b.bottom)
+  same_signs(2 * ours + a.bottom, a.bottom, 2 * theirs + b.bottom, b.bottom)
+  prove big.is_rounded_quotient(whole, b.top, b.bottom, rounding)
+  one_rounding(whole, b.rounded(rounding).top, b, rounding)
+}
+
+proof fn same_signs(top: Int, bottom: Int, other_top: Int, other_bottom: Int) {
+  require bottom > 0, other_bottom > 0, top * other_bottom == other_top * bottom
+  claim (top < 0) == (other_top < 0) and (top > 0) == (other_top > 0)
+}
+
+proof fn one_rounding(whole: Int, other: Int, number: Ratio, rounding: Round) {
+  require big.is_rounded_quotient(whole, number.top, number.bottom, rounding)
+  require big.is_rounded_quotient(other, number.top, number.bottom, rounding)
+  claim whole == other
+
+  prove -2 < whole - other < 2
+}
