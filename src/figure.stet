@@ -2,6 +2,7 @@
 import big { Integer, Nat }
 import system
 import ./fraction { Fraction }
+import ./numeral
 import ./ratio { Ratio }
 
 // The value is units / 10^places.
@@ -38,10 +39,15 @@ pub fn Figure.exactly(number: Fraction) -> Figure? {
 
 // Reads a number with no sign, such as 1200, 1,200.50 or 7.65%.
 pub fn Figure.read(text: Str) -> Figure? {
+  claim if result is some(figure) { figure.ratio() == numeral.meaning(text) }
+
   (whole, after_point) = text.trim_suffix("%").cut('.')
   if not is_well_grouped(whole) or after_point == "" { return none }
   decimals = after_point else ""
   units = try Nat.parse_decimal(whole.replace(",", "") + decimals, system.no_limit)
+  spec percent: [u8] = if text.ends_with("%") { "%" } else { "" }
+  proof numeral.dropping_commas_leaves_the_digits(whole)
+  proof numeral.meaning_of_parts(text, "", whole, decimals, percent)
   percent_places = if text.ends_with("%") { 2 } else { 0 }
   Figure { units: units.to_integer(), places: decimals.size + percent_places }
 }
@@ -54,19 +60,45 @@ fn is_well_grouped(whole: Str) -> Bool {
 
 // Writes every digit. A number that isn't whole gets at least two places, as money does.
 pub fn Figure.text(self) -> Text {
+  claim numeral.meaning(result).is_same(@ratio())
+
+  // So it can't be taken for a guess, a missing amount or an error.
+  claim result.size > 0 and every byte in result.bytes { byte is '0'..='9' | ',' | '.' | '-' }
+
   digits = @units.magnitude.decimal().pad_start(@places + 1, '0')
+  prove numeral.is_digits(digits) and value_of_digits(digits, 10) == @units.magnitude.value() by {
+    spec plain = decimal(@units.magnitude.value())
+    decimal_back(@units.magnitude.value())
+    numeral.zeros_before(@places + 1 - plain.char_count(), plain)
+  }
+
   point = digits.size - @places
   var end = digits.size
-  while end > point and digits[end - 1] == '0' { end -= 1 }
+  while end > point and digits[end - 1] == '0' {
+    invariant point <= end <= digits.size and every at in end..digits.size { digits[at] == '0' }
+
+    end -= 1
+  }
 
   sign = if @units.negative { "-" } else { "" }
-  decimals = if end == point { "" } else { "." + digits[point..end].pad_end(2, '0') }
-  "{sign}{with_commas(digits[..point])}{decimals}"
+  whole = with_commas(digits[..point])
+  decimals = if end == point { "" } else { digits[point..end].pad_end(2, '0') }
+  text = if decimals.is_empty() { "{sign}{whole}" } else { "{sign}{whole}.{decimals}" }
+  prove decimals.bytes[..end - point] == digits.bytes[point..end]
+  proof numeral.meaning_of_parts(text, sign, whole, decimals, "")
+  proof numeral.last_zeros_make_no_difference(digits, point, end, decimals)
+  text
 }
 
 fn with_commas(digits: Str) -> Text {
+  proved require numeral.is_digits(digits)
+  claim numeral.is_digits_and_commas(result) and numeral.digits_in(result) == digits
+
   var grouped = ""
   for at in 0..digits.size {
+    invariant numeral.is_digits_and_commas(grouped)
+      and numeral.digits_in(grouped) == digits.bytes[..at]
+
     if at > 0 and (digits.size - at) % 3 == 0 { grouped.push(',') }
     grouped.add(digits[at..at + 1])
   }
