@@ -26,13 +26,27 @@ pub fn Figure.fraction(self) -> Fraction {
   Fraction(@units, power_of_ten(@places))
 }
 
+// Whether the number can be written out in full.
+pub spec fn digits_end(number: Ratio) -> Bool {
+  any figure: Figure { figure.ratio().is_same(number) }
+}
+
 // Returns none for a number such as a third, whose digits never end.
 pub fn Figure.exactly(number: Fraction) -> Figure? {
   claim if result is some(figure) { number.equals(figure.units.value(), figure.scale()) }
+  claim (result is not none) == digits_end(number.ratio())
 
   // If the digits end, the denominator is made of twos and fives. It has fewer of each than it has
   // bits, so this many places is enough.
   places = Size(number.denominator.magnitude.bit_length())
+  prove every figure: Figure {
+    if figure.ratio().is_same(number.ratio()) {
+      (number.top() * big.power(10, places)) % number.bottom() == 0
+    }
+  } by {
+    enough_places(number.top(), number.bottom(), figure.units.value(), figure.places, places)
+  }
+
   scaled = number.numerator.mul(power_of_ten(places))
   Figure { units: try fraction.divide_exactly(scaled, number.denominator), places }
 }
@@ -104,4 +118,40 @@ fn with_commas(digits: Str) -> Text {
   }
 
   grouped
+}
+
+// If top / bottom can be written with some number of places, then it can with `bits` of them. Each
+// step takes a two or a five out of `bottom`, or else finds that the last digit is a needless zero.
+proof fn enough_places(top: Int, bottom: Int, units: Int, places: Int, bits: Int) {
+  require 0 < bottom < big.power(2, bits), places >= 0
+  require units * bottom == top * big.power(10, places)
+  claim (top * big.power(10, bits)) % bottom == 0
+  decreases places
+
+  spec scaled = top * big.power(10, bits)
+  if places == 0 {
+    prove scaled == units * big.power(10, bits) * bottom
+  } else if bottom % 2 == 0 or bottom % 5 == 0 {
+    spec factor = if bottom % 2 == 0 { 2 } else { 5 }
+    spec rest = bottom / factor
+    spec new_top = top * (10 / factor)
+    prove bits > 0 and bottom == factor * rest
+    enough_places(new_top, rest, units, places - 1, bits - 1)
+    spec quotient = new_top * big.power(10, bits - 1) / rest
+    prove quotient * rest == new_top * big.power(10, bits - 1)
+    prove scaled == quotient * bottom
+  } else {
+    prove units * bottom == 10 * (top * big.power(10, places - 1))
+    prove units % 10 == 0 by { last_digit_is_zero(units, bottom) }
+    enough_places(top, bottom, units / 10, places - 1, bits)
+  }
+}
+
+proof fn last_digit_is_zero(units: Int, factor: Int) {
+  require factor > 0, factor % 2 != 0, factor % 5 != 0, (units * factor) % 10 == 0
+  claim units % 10 == 0
+
+  prove units * factor
+    == 10 * (units / 10 * factor + units % 10 * (factor / 10)) + (units % 10) * (factor % 10)
+  prove units % 10 == 0 by { cases factor % 10 }
 }

@@ -40,6 +40,7 @@ pub fn Fraction.new(numerator: Integer, denominator: Integer) -> Fraction {
 // Returns none if there would be a remainder.
 pub fn divide_exactly(number: Integer, divisor: Integer) -> Integer? {
   claim if result is some(quotient) { quotient.value() * divisor.value() == number.value() }
+  claim if divisor.value() > 0 and number.value() % divisor.value() == 0 { result is not none }
 
   division = try number.div_rem_truncated(divisor)
   if division.remainder.is_zero() { division.quotient } else { none }
