@@ -1,8 +1,9 @@
 // What one mark comes to, given what its inputs came to. Marks are named by their positions.
 import big { Integer }
-import ./figure { Figure }
-import ./formula { Formula }
+import ./figure { Figure, digits_end }
+import ./formula { Formula, are_exactly }
 import ./fraction { Fraction }
+import ./ratio { Ratio }
 
 // Only a known outcome holds a number, so there's no zero to mistake for a missing amount.
 pub type Outcome =
@@ -14,6 +15,48 @@ pub type Problem = unresolved(Text) | circular | division_by_zero | endless | in
 
 pub spec fn Outcome.rests_on(self, guess: Size) -> Bool {
   self is :known(_, guesses) and guesses.has(guess)
+}
+
+pub spec fn Outcome.waits_for(self, gap: Size) -> Bool { self is :missing(gaps) and gaps.has(gap) }
+
+// Whether this is the right outcome for the formula of mark `at`, given those of its inputs.
+pub spec fn Outcome.follows_from(
+  self,
+  at: Size,
+  formula: Formula,
+  inputs: [List<Outcome>],
+) -> Bool {
+  if any group in inputs {
+    any input in group { input is :error(_) }
+  } {
+    return self is :error(:inherited)
+  }
+
+  if any group in inputs {
+    any input in group { input is :missing(_) }
+  } {
+    return self is :missing(_) and every gap: Size {
+      @waits_for(gap) == any group in inputs {
+        any input in group { input.waits_for(gap) }
+      }
+    }
+  }
+
+  exact = formula.expression.meaning(inputs.map(group => exact_total(group)))
+    else return self is :error(:division_by_zero)
+  if not digits_end(exact) { return self is :error(:endless) }
+  self is :known(number, _) and number.ratio().is_same(exact) and every guess: Size {
+    @rests_on(guess)
+      == ((guess == at and formula.has_guess) or any group in inputs {
+        any input in group { input.rests_on(guess) }
+      })
+  }
+}
+
+// The sum of a group whose outcomes are all numbers.
+spec fn exact_total(group: [Outcome]) -> Ratio {
+  some(:known(last, _)) = group.last() else return Ratio { top: 0, bottom: 1 }
+  exact_total(group[..group.size - 1]).plus(last.ratio())
 }
 
 // What's written in the notes.
@@ -41,15 +84,7 @@ pub fn work_out(at: Size, formula: Formula, inputs: [List<Outcome>]) -> Outcome 
     }
   }
 
-  // A number rests on its own guess and on its inputs' guesses, and on no others.
-  claim if result is :known(_, _) {
-    every guess: Size {
-      result.rests_on(guess)
-        == ((guess == at and formula.has_guess) or any group in inputs {
-          any input in group { input.rests_on(guess) }
-        })
-    }
-  }
+  claim result.follows_from(at, formula, inputs)
 
   if inputs.any(group => group.any(input => input is :error(_))) { return :error(:inherited) }
   if inputs.any(group => group.any(input => input is :missing(_))) {
@@ -57,18 +92,38 @@ pub fn work_out(at: Size, formula: Formula, inputs: [List<Outcome>]) -> Outcome 
   }
 
   values = inputs.map(group => total(group))
+  spec numbers = inputs.map(group => exact_total(group))
+  prove are_exactly(values, numbers)
   value = formula.expression.value(values) catch _ { return :error(:division_by_zero) }
+  proof if formula.expression.meaning(numbers) is some(exact) { same_figures(value.ratio(), exact) }
   figure = Figure.exactly(value) else return :error(:endless)
   var guesses = guesses_in(inputs)
   if formula.has_guess { _ = guesses.add(at) }
   :known(figure, guesses)
 }
 
+proof fn same_figures(a: Ratio, b: Ratio) {
+  require a.is_same(b)
+  claim every figure: Figure { figure.ratio().is_same(a) == figure.ratio().is_same(b) } by {
+    if figure.ratio().is_same(a) { ratio.same_is_transitive(figure.ratio(), a, b) }
+    if figure.ratio().is_same(b) { ratio.same_is_transitive(figure.ratio(), b, a) }
+  }
+}
+
 fn total(group: [Outcome]) -> Fraction {
+  claim result.is_exactly(exact_total(group))
+
   var sum = Fraction.whole(Integer.from_int(0))
-  for input in group {
+  for at, input in group {
+    invariant sum.is_exactly(exact_total(group[..at]))
+
     :known(figure, _) = input else panic("only numbers are added up")
-    sum = sum.plus(figure.fraction())
+    amount = figure.fraction()
+    spec exact = exact_total(group[..at])
+    spec added = sum.ratio().plus(amount.ratio())
+    proof ratio.same_sums(sum.ratio(), amount.ratio(), exact, figure.ratio())
+    sum = sum.plus(amount)
+    proof ratio.same_is_transitive(sum.ratio(), added, exact.plus(figure.ratio()))
   }
 
   sum
@@ -113,9 +168,26 @@ fn guesses_in_group(group: [Outcome]) -> Set<Size> {
 }
 
 fn gaps_in(inputs: [List<Outcome>]) -> Set<Size> {
+  claim every gap: Size {
+    result.has(gap) == any group in inputs {
+      any input in group { input.waits_for(gap) }
+    }
+  }
+
   var gaps = Set<Size>()
-  for group in inputs {
-    for input in group {
+  for at, group in inputs {
+    invariant every gap: Size {
+      gaps.has(gap) == any done in inputs[..at] {
+        any input in done { input.waits_for(gap) }
+      }
+    }
+
+    spec earlier = gaps
+    for position, input in group {
+      invariant every gap: Size {
+        gaps.has(gap) == (earlier.has(gap) or any done in group[..position] { done.waits_for(gap) })
+      }
+
       if input is :missing(theirs) { gaps.add_all(theirs) }
     }
   }
