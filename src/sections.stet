@@ -1,4 +1,6 @@
 // The sections of the notes, which Markdown headings such as `## Ann` begin.
+part proofs/sections
+
 import ./syntax
 
 pub data Heading { line: Int, level: Int, key: Text }
@@ -11,7 +13,54 @@ pub const whole = Span { first: 1, end: Int.max_value() }
 // A section lasts until the next heading that's no deeper, so it includes its subsections.
 type Section { key: Text, span: Span, level: Int, parent: Size? }
 
-pub type Outline { sections: List<Section>, by_key: Map<Text, List<Size>> }
+pub type Outline {
+  pub readonly headings: ProofOnly<List<Heading>>,
+  sections: List<Section>,  // There's one for each heading.
+  by_key: Map<Text, List<Size>>,
+}
+  claim are_in_order(@headings) and @sections.size == @headings.size
+  claim every at, section in @sections {
+    is_opened_by(@headings, at, section) and section.span == span_under(@headings, at)
+  }
+  claim is_index(@by_key, @headings, @headings.size)
+
+// The lines from the heading at `at` up to the next one that's no deeper.
+pub spec fn span_under(headings: [Heading], at: Size) -> Span {
+  heading = headings.get(at) else return whole
+  next = headings[at + 1..].first_where(later => later.level <= heading.level)
+  Span { first: heading.line, end: next?.line else whole.end }
+}
+
+// The lines under the last heading that's on this line or above it.
+pub spec fn span_around(headings: [Heading], line: Int) -> Span {
+  at = headings.find_last_where(heading => heading.line <= line) else return whole
+  span_under(headings, at)
+}
+
+// Whether the heading at `at` has the last of these keys, and is inside ones that have the others.
+pub spec fn has_path(headings: [Heading], at: Size, keys: [Text]) -> Bool {
+  at < headings.size
+    and keys.size > 0
+    and headings[at].key == keys[keys.size - 1]
+    and is_below_path(headings, at, keys, keys.size - 1)
+}
+
+// Whether it's inside sections that have the first `count` of the keys, from the outside in.
+spec fn is_below_path(headings: [Heading], at: Int, keys: [Text], count: Int) -> Bool {
+  decreases count
+
+  if not 0 < count <= keys.size { return true }
+  any outer in 0..headings.size {
+    encloses(headings, outer, at)
+      and headings[outer].key == keys[count - 1]
+      and is_below_path(headings, outer, keys, count - 1)
+  }
+}
+
+spec fn encloses(headings: [Heading], outer: Int, inner: Int) -> Bool {
+  0 <= outer < inner < headings.size
+    and every at in outer + 1..=inner { headings[at].level > headings[outer].level }
+}
 
 // Whether the text begins with `indent` spaces and `level` #s, and then whitespace or its end.
 spec fn begins_with_hashes(text: [u8], indent: Int, level: Int) -> Bool {
@@ -53,9 +102,18 @@ fn without_closing_hashes(title: Str) -> Str {
 }
 
 pub fn Outline.new(headings: [Heading]) -> Outline {
+  require every at in 1..headings.size { headings[at - 1].line < headings[at].line }
+  claim result.headings == headings
+
   var sections = List<Section>(), by_key = Map<Text, List<Size>>(), open = List<Size>()
   for at, heading in headings {
+    invariant is_outlined(headings, at, sections, open, at)
+    invariant is_index(by_key, headings, at)
+
     while open.last() is some(last) and sections[last].level >= heading.level {
+      invariant is_outlined(headings, at, sections, open, at + 1)
+
+      proof ends_at(headings, last, at)
       sections[last].span.end = heading.line
       _ = open.pop()
     }
@@ -66,28 +124,59 @@ pub fn Outline.new(headings: [Heading]) -> Outline {
     open.push(at)
   }
 
-  Outline { sections, by_key }
+  Outline { headings: proof_only(headings), sections, by_key }
 }
 
 // The innermost section that has this line. Above the first heading, that's the whole of the notes.
 pub fn Outline.around(self, line: Int) -> Span {
+  claim result == span_around(@headings, line)
+
   begun = @sections.partition_point(section => section.span.first <= line)
   if begun == 0 { whole } else { @sections[begun - 1].span }
 }
 
+pub fn keys_of(titles: [Text]) -> List<Text> { titles.map(title => syntax.key(title)) }
+
 // The sections that have the last of these titles, and are inside ones that have the others.
 pub fn Outline.find(self, titles: [Text]) -> List<Span> {
-  keys = titles.map(title => syntax.key(title))
+  claim keys_of(titles) returns _ and are_spans_of_path(@headings, keys_of(titles), result)
+
+  keys = keys_of(titles)
   last = keys.last() else return []
   candidates = @by_key.get(last) else return []
-  candidates.filter(at => @is_inside(at, keys[..keys.size - 1])).map(at => @sections[at].span)
+  found = candidates.filter(at => @is_inside(at, keys, keys.size - 1))
+  prove every at in 0..@headings.size { found.has(at) == has_path(@headings, at, keys) }
+  prove every i in 1..found.size { found[i - 1] < found[i] }
+  found.map(at => @sections[at].span)
 }
 
-fn Outline.is_inside(self, section: Size, keys: [Text]) -> Bool {
-  var unmatched = keys.size, above = @sections[section].parent
+pub spec fn are_spans_of_path(headings: [Heading], keys: [Text], spans: [Span]) -> Bool {
+  (every at in 0..headings.size {
+    if has_path(headings, at, keys) { spans.has(span_under(headings, at)) }
+  })
+    and (every span in spans {
+      any at in 0..headings.size {
+        has_path(headings, at, keys) and span == span_under(headings, at)
+      }
+    })
+    and every i in 1..spans.size { spans[i - 1].first < spans[i].first }
+}
+
+fn Outline.is_inside(self, section: Size, keys: [Text], count: Size) -> Bool {
+  proved require count <= keys.size
+  claim result == is_below_path(@headings, section, keys, count)
+
+  var unmatched = count, above = @sections[section].parent
+  spec var inner = section
   while unmatched > 0 and above is some(at) {
+    invariant inner < @sections.size and above == @sections[inner].parent and unmatched <= count
+    invariant is_below_path(@headings, section, keys, count)
+      == is_below_path(@headings, inner, keys, unmatched)
+
+    proof nearest_title_will_do(@headings, inner, at, keys, unmatched)
     if @sections[at].key == keys[unmatched - 1] { unmatched -= 1 }
     above = @sections[at].parent
+    spec inner = at
   }
 
   unmatched == 0
