@@ -3,17 +3,83 @@ import ./evaluate { Node }
 import ./formula { Reference, Scope }
 import ./mark { Mark }
 import ./notes { Notes }
-import ./sections { Outline, Span }
+import ./sections { Heading, Outline, Span }
 import ./syntax
 
 data NotFound { message: Text }
 
-pub fn link(notes: Notes) -> List<Node> { notes.marks.map(mark => link_mark(notes, mark)) }
+// Whether a reference on this line stands for the mark, as a name does or as one item of a total.
+spec fn stands_for(notes: Notes, reference: Reference, line: Int, mark: Mark) -> Bool {
+  match reference {
+    :name(name) => mark.name is some(own) and syntax.key(own) == syntax.key(name)
+    :total(tag, scope) => mark.tags.has(tag)
+      and lines_of(notes.outline.headings, scope, line) is some(span)
+      and span.first <= mark.line < span.end
+  }
+}
+
+// This is none if the titles fit no section, or more than one.
+spec fn lines_of(headings: [Heading], scope: Scope, line: Int) -> Span? {
+  match scope {
+    :everywhere => sections.whole
+    :here => sections.span_around(headings, line)
+    :section(titles) => {
+      keys = sections.keys_of(titles)
+      at = try range_list(0, headings.size).find_where(at => sections.has_path(headings, at, keys))
+      if any other in at + 1..headings.size { sections.has_path(headings, other, keys) } {
+        return none
+      }
+
+      sections.span_under(headings, at)
+    }
+  }
+}
+
+// Whether `group` has each mark that the reference stands for, once, and no other. It has at least
+// one, since an empty group would add up to zero.
+spec fn is_group_of(notes: Notes, reference: Reference, line: Int, group: [Size]) -> Bool {
+  group.size > 0 and (every i in 1..group.size { group[i - 1] < group[i] }) and every at: Size {
+    group.has(at) == (at < notes.marks.size and stands_for(notes, reference, line, notes.marks[at]))
+  }
+}
+
+spec fn stands_for_nothing(notes: Notes, reference: Reference, line: Int) -> Bool {
+  every mark in notes.marks { not stands_for(notes, reference, line, mark) }
+}
+
+spec fn is_node_of(notes: Notes, mark: Mark, node: Node) -> Bool {
+  written = mark.formula else return node is :missing
+  match node {
+    :missing => false
+    :unresolved(_) => any reference in written.references {
+      stands_for_nothing(notes, reference, mark.line)
+    }
+    :linked(formula, inputs) => formula == written
+      and inputs.size == written.references.size
+      and every at, group in inputs { is_group_of(notes, written.references[at], mark.line, group) }
+  }
+}
+
+pub spec fn are_nodes_of(notes: Notes, nodes: [Node]) -> Bool {
+  nodes.size == notes.marks.size
+    and every at, mark in notes.marks { is_node_of(notes, mark, nodes[at]) }
+}
+
+pub fn link(notes: Notes) -> List<Node> {
+  claim are_nodes_of(notes, result)
+
+  notes.marks.map(mark => link_mark(notes, mark))
+}
 
 fn link_mark(notes: Notes, mark: Mark) -> Node {
+  claim is_node_of(notes, mark, result)
+
   formula = mark.formula else return :missing
   var inputs = List<List<Size>>()
-  for reference in formula.references {
+  for done, reference in formula.references {
+    invariant inputs.size == done
+      and every at, group in inputs { is_group_of(notes, formula.references[at], mark.line, group) }
+
     inputs.push(look_up(notes, reference, mark.line) catch e { return :unresolved(e.message) })
   }
 
@@ -22,8 +88,11 @@ fn link_mark(notes: Notes, mark: Mark) -> Node {
 
 // `line` is where the formula is.
 fn look_up(notes: Notes, reference: Reference, line: Int) -> List<Size> {
-  // An empty group would add up to zero.
-  claim if succeeds { result.size > 0 }
+  claim if succeeds {
+    is_group_of(notes, reference, line, result)
+  } else {
+    stands_for_nothing(notes, reference, line)
+  }
 
   match reference {
     :name(name) => {
@@ -43,6 +112,12 @@ fn look_up(notes: Notes, reference: Reference, line: Int) -> List<Size> {
 }
 
 fn span_of(outline: Outline, scope: Scope, line: Int) -> Span {
+  claim if lines_of(outline.headings, scope, line) is some(span) {
+    succeeds and result == span
+  } else {
+    fails
+  }
+
   match scope {
     :everywhere => sections.whole
     :here => outline.around(line)

@@ -4,12 +4,23 @@ import ./mark { Mark }
 import ./sections { Heading, Outline }
 import ./syntax
 
-pub data Notes {
-  text: Str,
-  outline: Outline = Outline([]),
-  marks: List<Mark> = [],
-  named: Map<Text, Size> = Map(),  // The position of the mark that has each name, by its key.
+pub type Notes {
+  pub readonly text: Str,
+  pub readonly outline: Outline = Outline([]),
+  pub readonly marks: List<Mark> = [],
+
+  // The position of the mark that has each name, by its key.
+  pub readonly named: Map<Text, Size> = Map(),
 }
+  // So no two marks have the same name.
+  claim every at, mark in @marks {
+    if mark.name is some(name) {
+      syntax.key(name) returns _ and @named.get(syntax.key(name)) == at
+    }
+  }
+  claim every key, at in @named {
+    at < @marks.size and @marks[at].name is some(name) and syntax.key(name) == key
+  }
 
 pub data Mistake { line: Int, message: Text }
 
@@ -22,6 +33,8 @@ const braces = ascii_set("\{}")
 // Every brace is part of a mark unless it follows a backslash, so a slip can't turn an amount into
 // prose and leave it out of its total.
 pub fn read(text: Str) -> Notes fails Unreadable {
+  claim if succeeds { result.text == text }
+
   var notes = Notes { text }, headings = List<Heading>(), mistakes = List<Mistake>()
   lines = LineIndex.new(text)
   var input = scan.new(text)
