@@ -74,10 +74,7 @@ fn is_well_grouped(whole: Str) -> Bool {
 
 // Writes every digit. A number that isn't whole gets at least two places, as money does.
 pub fn Figure.text(self) -> Text {
-  claim numeral.meaning(result).is_same(@ratio())
-
-  // So it can't be taken for a guess, a missing amount or an error.
-  claim result.size > 0 and every byte in result.bytes { byte is '0'..='9' | ',' | '.' | '-' }
+  claim numeral.is_plain(result) and numeral.meaning(result).is_same(@ratio())
 
   digits = @units.magnitude.decimal().pad_start(@places + 1, '0')
   prove numeral.is_digits(digits) and value_of_digits(digits, 10) == @units.magnitude.value() by {

@@ -20,6 +20,9 @@ const mistakes_code: u8 = 1
 const file_failed_code: u8 = 2
 const output_lost_code: u8 = 3
 
+// The notes are only ever replaced whole, so that a crash can't leave a part of them.
+claim never uses files except [files.read, io.update]
+
 fn run(path: Path, is_dry_run: Bool) -> Refreshed {
   claim if is_dry_run { save_refreshed never called }
   claim never uses files except [files.read, save_refreshed]
@@ -31,6 +34,13 @@ fn run(path: Path, is_dry_run: Bool) -> Refreshed {
 fn save_refreshed(path: Path) -> Refreshed {
   var latest: Refreshed? = none
   io.update(path, contents => {
+    // What's saved is what the file held, refreshed.
+    claim if succeeds {
+      contents is some(held)
+        and held.utf8() is some(text)
+        and if notes.read(text) returns found { refresh.is_refreshed(found, result) }
+    }
+
     bytes = contents else fail io.error(path, :missing)
     refreshed = refresh.refresh(bytes.utf8() else fail io.error(path, :not_utf8))
     latest = refreshed

@@ -92,13 +92,30 @@ fn Notes.add(edit self, take mark: Mark) {
   @marks.push(mark)
 }
 
-// Returns the notes with `results[i]` in the slot of mark i, if it has one.
+// The notes with `results[i]` in the slot of mark i, if it has one.
+pub spec fn Notes.filled(self, results: [Text]) -> [u8] {
+  (done, end) = @filled_up_to(@marks.size, results)
+  done + (@text.bytes.slice(end, @text.size) else [])
+}
+
+// The new text as far as the first `count` marks' results, and how much of the old one it replaces.
+spec fn Notes.filled_up_to(self, count: Int, results: [Text]) -> ([u8], Int) {
+  if not 0 < count <= min(@marks.size, results.size) { return ([], 0) }
+  (done, end) = @filled_up_to(count - 1, results)
+  slot = @marks[count - 1].slot else return (done, end)
+  between = @text.bytes.slice(end, slot.start) else []
+  (done + between + slot.lead.bytes + results[count - 1].bytes, slot.start + slot.shown.size)
+}
+
 pub fn Notes.with_results(self, results: [Text]) -> Text {
   require results.size == @marks.size
+  claim result == @filled(results)
   claim own_words(result) == own_words(@text)
 
   var text = "", done = 0
   for at, mark in @marks {
+    invariant @filled_up_to(at, results) == (text.bytes, done)
+
     slot = mark.slot else continue
     text.add("{@text[done..slot.start]}{slot.lead}{results[at]}")
     done = slot.start + slot.shown.size

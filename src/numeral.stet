@@ -2,11 +2,16 @@
 import big
 import ./ratio { Ratio }
 
-// Commas and a ~ make no difference to the number.
+// Commas make no difference to the number.
 pub spec fn meaning(text: [u8]) -> Ratio {
   units = value_of_digits(digits_in(text), 10)
   places = digits_in(text.cut('.').1 else []).size + (if text.has('%') { 2 } else { 0 })
   Ratio { top: if text.has('-') { -units } else { units }, bottom: big.power(10, places) }
+}
+
+// Whether it can't be taken for a guess, a missing amount or an error.
+pub spec fn is_plain(text: [u8]) -> Bool {
+  text.size > 0 and every byte in text { byte is '0'..='9' | ',' | '.' | '-' }
 }
 
 pub spec fn digits_in(text: [u8]) -> [u8] { text.filter(byte => '0' <= byte <= '9') }

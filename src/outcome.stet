@@ -3,6 +3,7 @@ import big { Integer }
 import ./figure { Figure, digits_end }
 import ./formula { Formula, are_exactly }
 import ./fraction { Fraction }
+import ./numeral
 import ./ratio { Ratio }
 
 // Only a known outcome holds a number, so there's no zero to mistake for a missing amount.
@@ -59,8 +60,24 @@ spec fn exact_total(group: [Outcome]) -> Ratio {
   exact_total(group[..group.size - 1]).plus(last.ratio())
 }
 
+// Whether someone who reads `text` learns this outcome.
+pub spec fn Outcome.is_shown_by(self, text: [u8]) -> Bool {
+  match self {
+    :known(figure, _) => {
+      is_marked = any guess: Size { @rests_on(guess) }
+      number = text.strip_prefix("~") else text
+      text.starts_with("~") == is_marked
+        and numeral.is_plain(number)
+        and numeral.meaning(number).is_same(figure.ratio())
+    }
+    :missing(_) => text == "?"
+    :error(_) => text == "error"
+  }
+}
+
 // What's written in the notes.
 pub fn Outcome.text(self) -> Text {
+  claim @is_shown_by(result)
   claim match self {
     :known(figure, guesses) => result == (if guesses.is_empty() { "" } else { "~" }) + figure.text()
     :missing(_) => result == "?"

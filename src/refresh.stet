@@ -1,19 +1,43 @@
 // A whole run, from the old text of the notes to the new one. Nothing here touches a file.
-import ./evaluate
+import ./evaluate { Node }
 import ./links
-import ./notes { Mistake, Unreadable }
+import ./notes { Mistake, Notes, Unreadable }
+import ./outcome { Outcome }
 import ./report
 
 pub data Refreshed { text: Text, summary: Text, mistakes: List<Mistake> }
 
+// Whether `text` is the notes with the right result in each slot.
+pub spec fn is_refreshed(found: Notes, text: [u8]) -> Bool {
+  opaque
+  any nodes: List<Node>, outcomes: List<Outcome>, results: List<Text> {
+    are_results_of(found, nodes, outcomes, results) and text == found.filled(results)
+  }
+}
+
+spec fn are_results_of(found: Notes, nodes: [Node], outcomes: [Outcome], results: [Text]) -> Bool {
+  links.are_nodes_of(found, nodes)
+    and evaluate.are_up_to_date(nodes, outcomes)
+    and evaluate.circles_are_errors(nodes, outcomes)
+    and results.size == outcomes.size
+    and every at, shown in results { outcomes[at].is_shown_by(shown) }
+}
+
 pub fn refresh(text: Str) -> Refreshed fails Unreadable {
   claim if succeeds { notes.own_words(result.text) == notes.own_words(text) }
+  claim fails == (notes.read(text) fails)
+  claim if notes.read(text) returns found { succeeds and is_refreshed(found, result.text) }
 
   found = notes.read(text)
   nodes = links.link(found)
   outcomes = evaluate.evaluate(nodes)
+  results = outcomes.map(outcome => outcome.text())
+  prove every at, shown in results { outcomes[at].is_shown_by(shown) }
+  prove are_results_of(found, nodes, outcomes, results)
+  refreshed = found.with_results(results)
+  prove is_refreshed(found, refreshed)
   Refreshed {
-    text: found.with_results(outcomes.map(outcome => outcome.text())),
+    text: refreshed,
     summary: report.summary(found.marks, nodes, outcomes),
     mistakes: report.mistakes(found.marks, outcomes),
   }
