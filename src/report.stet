@@ -1,5 +1,6 @@
 // Says in words what a run found. `nodes` and `outcomes` have one item for each mark.
 import ./evaluate { Node }
+import ./formula { Reference }
 import ./mark { Mark }
 import ./notes { Mistake }
 import ./outcome { Outcome, Problem }
@@ -45,20 +46,32 @@ fn part(heading: Str, lines: Str) -> Text {
 }
 
 fn listed(marks: [Mark], positions: Set<Size>) -> Text {
-  positions.keys().sorted().map(at => "{marks[at].label()} (line {marks[at].line})").join(", ")
+  // However many there are, none is left out.
+  claim every at in positions { result.contains(mention(marks[at])) }
+
+  sorted = positions.keys().sorted()
+  mentions = sorted.map(at => mention(marks[at]))
+  prove every at in positions { sorted.has(at) }
+  prove every i in 0..mentions.size { mentions.join(", ").contains(mentions[i]) } by {
+    join_keeps_part(mentions, ", ", i)
+  }
+
+  mentions.join(", ")
+}
+
+fn mention(mark: Mark) -> Text { "{mark.label()} (line {mark.line})" }
+
+proof fn join_keeps_part(parts: [Text], separator: [u8], at: Size) {
+  require at < parts.size
+  claim parts.join(separator).contains(parts[at])
+
+  if at < parts.size - 1 { join_keeps_part(parts[..parts.size - 1], separator, at) }
 }
 
 // A misspelled tag, or an amount under the wrong heading, would otherwise drop out of its total
 // without a word.
 fn untotaled(marks: [Mark], nodes: [Node]) -> Text {
-  var totaled = Map<Text, Set<Size>>()
-  for node in nodes {
-    :linked(formula, inputs) = node else continue
-    for at, reference in formula.references {
-      if reference is :total(tag, _) { totaled.get_or_insert(tag, Set()).extend(inputs[at]) }
-    }
-  }
-
+  totaled = totaled_by_tag(nodes)
   var lines = ""
   for at, mark in marks {
     for tag in mark.tags {
@@ -69,6 +82,54 @@ fn untotaled(marks: [Mark], nodes: [Node]) -> Text {
   }
 
   lines
+}
+
+// The marks that any total of each tag counts.
+fn totaled_by_tag(nodes: [Node]) -> Map<Text, Set<Size>> {
+  claim every tag: Text, mark: Size {
+    (result.get(tag)?.has(mark) == true) == any node in nodes { counts(node, tag, mark) }
+  }
+
+  var totaled = Map<Text, Set<Size>>()
+  for done, node in nodes {
+    invariant every tag: Text, mark: Size {
+      (totaled.get(tag)?.has(mark) == true)
+        == any earlier in nodes[..done] { counts(earlier, tag, mark) }
+    }
+
+    :linked(formula, inputs) = node else continue
+    spec before = totaled
+    for at, reference in formula.references {
+      invariant every tag: Text, mark: Size {
+        (totaled.get(tag)?.has(mark) == true)
+          == (before.get(tag)?.has(mark) == true
+            or any i in 0..at { counts_at(formula.references, inputs, i, tag, mark) })
+      }
+
+      if reference is :total(tag, _) { totaled.get_or_insert(tag, Set()).extend(inputs[at]) }
+    }
+  }
+
+  totaled
+}
+
+spec fn counts(node: Node, tag: Str, mark: Size) -> Bool {
+  node is :linked(formula, inputs) and any at in 0..formula.references.size {
+    counts_at(formula.references, inputs, at, tag, mark)
+  }
+}
+
+spec fn counts_at(
+  references: [Reference],
+  inputs: [List<Size>],
+  at: Int,
+  tag: Str,
+  mark: Size,
+) -> Bool {
+  references.get(at) is some(:total(wanted, _))
+    and wanted == tag
+    and inputs.get(at) is some(group)
+    and group.has(mark)
 }
 
 // Lists each mistake where it was made, and not at the results that it spoils.
