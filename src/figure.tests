@@ -23,6 +23,19 @@ test "a number that could be misread is refused" {
   expect Figure.read(text) is none
 }
 
+test "commas are accepted only between whole thousands" {
+  sizes = [each(0..5), each(0..5), each(0..5)]
+  groups = sizes[..each(2, 3)]
+  text = groups.map(size => "1".repeat(size)).join(",")
+  is_grouped = groups[0] is 1..=3 and groups[1..].all(size => size == 3)
+  expect reprinted(text) == if is_grouped { text } else { none }
+}
+
+test "a number may have any number of digits" {
+  text = "12" + ",345".repeat(2_000) + ".67"
+  expect reprinted(text) == text
+}
+
 test "only a fraction whose digits end is a figure" {
   expect quotient(-1, 8) == "-0.125"
   expect quotient(1, 1024) == "0.0009765625"

@@ -11,7 +11,9 @@ type Term =
   | name(Int)                     // The entry at this position, which may not exist.
   | sum(tag: Int, heading: Int?)  // Under the heading of the entry at this position, or everywhere.
   | here(tag: Int)
+  | negated(Term)
   | pair(Term, Text, Term)
+  | bracketed(Term)  // In parentheses, whether or not it needs them.
   | round(Text, Term, cents: Int)
 
 // One line of the notes, after a heading if `level` isn't 0. With no term, it's a missing amount.
@@ -20,7 +22,7 @@ data Entry { level: Int, term: Term?, tags: List<Int>, old_result: Text? }
 fn one_of(edit rng: Rng, choices: [Str]) -> Text { choices[rng.below(choices.size)] }
 
 fn some_term(edit rng: Rng, count: Int, depth: Int) -> Term {
-  match rng.below(if depth == 0 { 6 } else { 12 }) {
+  match rng.below(if depth == 0 { 6 } else { 15 }) {
     0 => :cents(rng.below(5) * 50 - 100)
     1 | 2 => :cents(rng.below(1_000_000))
     3 | 4 => :name(rng.below(count + 1))
@@ -34,10 +36,12 @@ fn some_term(edit rng: Rng, count: Int, depth: Int) -> Term {
       function = one_of(edit rng, ["round", "round_up", "round_down"])
       :round(function, some_term(edit rng, count, depth - 1), [1, 100, 5000][rng.below(3)])
     }
+    8 => :negated(some_term(edit rng, count, depth - 1))
     else => {
       left = some_term(edit rng, count, depth - 1)
       operator = one_of(edit rng, ["+", "-", "*", "/", "min", "max"])
-      :pair(left, operator, some_term(edit rng, count, depth - 1))
+      pair = Term.pair(left, operator, some_term(edit rng, count, depth - 1))
+      if rng.below(4) == 0 { :bracketed(pair) } else { pair }
     }
   }
 }
@@ -72,17 +76,41 @@ fn money(cents: Int) -> Text {
   "{sign}{(cents.abs() / 100).with_commas()}.{(cents.abs() % 100).zero_pad(2)}"
 }
 
+// How tightly a term holds together without parentheses.
+fn binding(term: Term) -> Int {
+  match term {
+    :pair(_, "+" | "-", _) => 1
+    :pair(_, "*" | "/", _) => 2
+    else => 3
+  }
+}
+
+fn operand(term: Term, least_binding: Int) -> Text {
+  if binding(term) < least_binding { "({written(term)})" } else { written(term) }
+}
+
+// min(min(a, b), c) is written as min(a, b, c).
+fn arguments(term: Term, function: Str) -> Text {
+  if term is :pair(left, inner, right) and inner == function {
+    "{arguments(left, function)}, {written(right)}"
+  } else {
+    written(term)
+  }
+}
+
 fn written(term: Term) -> Text {
   match term {
     :cents(cents) => money(cents)
-    :guess(inner) => "~{written(inner)}"
+    :guess(inner) => "~{operand(inner, 3)}"
+    :negated(inner) => "-{operand(inner, 3)}"
+    :bracketed(inner) => "({written(inner)})"
     :name(at) => "N{at}"
     :sum(tag, some(at)) => "sum(#t{tag} in \"Part {at}\")"
     :sum(tag, none) => "sum(#t{tag})"
     :here(tag) => "sum(#t{tag} here)"
     :pair(left, operator, right) if operator.size == 1 =>
-      "({written(left)} {operator} {written(right)})"
-    :pair(left, function, right) => "{function}({written(left)}, {written(right)})"
+      "{operand(left, binding(term))} {operator} {operand(right, binding(term) + 1)}"
+    :pair(_, function, _) => "{function}({arguments(term, function)})"
     :round(function, inner, cents) => "{function}({written(inner)} to {money(cents)})"
   }
 }
@@ -194,7 +222,7 @@ fn meant(entries: [Entry], at: Int, term: Term) -> List<Int> {
 fn references(term: Term) -> List<Term> {
   match term {
     :cents(_) => []
-    :guess(inner) | :round(_, inner, _) => references(inner)
+    :guess(inner) | :negated(inner) | :bracketed(inner) | :round(_, inner, _) => references(inner)
     :pair(left, _, right) => references(left) + references(right)
     else => [term]
   }
@@ -206,6 +234,8 @@ fn number_of(entries: [Entry], at: Int, term: Term, values: Map<Int, Value>) -> 
   match term {
     :cents(cents) => (of_cents(cents), false)
     :guess(inner) => (number_of(entries, at, inner, values).0, true)
+    :negated(inner) => number_of(entries, at, :pair(:cents(0), "-", inner), values)
+    :bracketed(inner) => number_of(entries, at, inner, values)
     :round(function, inner, cents) => {
       (number, is_guess) = number_of(entries, at, inner, values)
       (rounded(function, number, cents), is_guess)
@@ -246,8 +276,14 @@ fn value_of(entries: [Entry], at: Int, path: List<Int>) -> Value {
   if digits(number) is none { :error } else { :number(number, is_guess) }
 }
 
-fn is_amount(term: Term) -> Bool {
-  if term is :guess(inner) { is_amount(inner) } else { term is :cents(_) }
+// An amount is a number with one minus sign at most.
+fn is_amount(term: Term, has_sign: Bool = false) -> Bool {
+  match term {
+    :cents(cents) => cents >= 0 or not has_sign
+    :guess(inner) => is_amount(inner, has_sign)
+    :negated(inner) => not has_sign and is_amount(inner, true)
+    else => false
+  }
 }
 
 fn expected_result(entries: [Entry], at: Int) -> Text? {
@@ -270,7 +306,7 @@ fn line_of(entries: [Entry], at: Int) -> Int {
 fn has_guess(term: Term) -> Bool {
   match term {
     :guess(_) => true
-    :round(_, inner, _) => has_guess(inner)
+    :negated(inner) | :bracketed(inner) | :round(_, inner, _) => has_guess(inner)
     :pair(left, _, right) => has_guess(left) or has_guess(right)
     else => false
   }

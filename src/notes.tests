@@ -20,6 +20,11 @@ test "every mistake is reported with its line" {
   ]
 }
 
+test "one lost brace is enough to refuse the notes" {
+  expect mistakes_in(`{1 #a} 2 #a} {sum(#a)}`) == [Mistake { line: 1, message: stray_brace }]
+  expect mistakes_in(`{1 #a} {2 #a {sum(#a)}`) == [Mistake { line: 1, message: unclosed_brace }]
+}
+
 test "only results are rewritten" {
   notes = read(`é {a=1}, { a*2 #x } => {a=>}  {b = a =>  ~9,999 } \{a => 1\}`)
   expect notes.with_results(["1", "2", "1", "?"])

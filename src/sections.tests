@@ -10,6 +10,7 @@ test "a heading is as in Markdown" {
   expect read_heading("## Ann's  Shop ##\r\nmore", 3)
     == Heading { line: 3, level: 2, key: "ann's shop" }
   expect read_heading("   #\tC#", 1)?.key == "c#"
+  expect read_heading("# Flat #2", 1)?.key == "flat #2"
   expect read_heading(`# Income {a => 5}`, 1)?.key == "income"
   expect read_heading(each("#tag", "    # code", "####### seven", "a # b", "\n# next"), 1) is none
 }

@@ -27,6 +27,24 @@ test "min and max take any number of values" {
   expect answer("MAX(0, 3 - 5)") == "0"
 }
 
+test "min and max look at every value" {
+  var values = List.filled(6, "5")
+  values[each(0..6)] = "2"
+  expect answer("min({values.join(", ")})") == "2"
+  expect answer("max(-{values.join(", -")})") == "-2"
+}
+
+test "a ~ or a minus sign belongs to the next number alone" {
+  expect answer("2 * ~3 + 4") == "10"
+  expect answer("12 / ~2 * 3") == "18"
+  expect answer("12 / -2 * 3 + 1") == "-17"
+}
+
+test "a currency sign means nothing" {
+  sign = each("$", "£", "€")
+  expect answer("-{sign}1,200.50 + round({sign}7 to {sign}5)") == "-1,195.50"
+}
+
 test "a number is rounded once, to the unit that's asked for" {
   expect answer("round(2.5)") == "3"
   expect answer("round(-2.5)") == "-3"
@@ -46,7 +64,7 @@ test "a formula lists what it refers to, and whether it has a guess" {
 }
 
 test "a formula that could be misread is refused" {
-  expect answer("(500)") == "write a loss as -500, and not as (500)"
+  expect answer(each("(500)", "($1,200.50)", "(~5)")) == "write a loss as -500, and not as (500)"
   expect answer("12,50") == "12,50 isn't a number like 1200, 1,200.50 or 7.5%"
   expect answer("min(5,100)") == "min needs two or more values, as in min(5, 100)"
   expect answer("round(1.234, 2)") == "to round to cents, write round(… to 0.01)"
@@ -59,6 +77,8 @@ test "a formula that could be misread is refused" {
 test "a formula may be long, but not endlessly deep" {
   expect answer("1" + " + 1".repeat(20_000)) == "20,001"
   expect answer("(1 + ".repeat(400) + "1" + ")".repeat(400)) == "401"
+  expect answer("(1 + ".repeat(499) + "1" + ")".repeat(499)) == "500"
+  expect answer("(1 + ".repeat(500) + "1" + ")".repeat(500)) == "this is nested too deeply"
   expect answer("(".repeat(100_000)) == "this is nested too deeply"
 }
 
@@ -104,4 +124,10 @@ test "a total has a tag, and may name a section" {
     == [:total("a", :everywhere), :total("b", :here), :total("c-1", :section(["Ann", "a => b"]))]
   expect total.tags == ["d"] and total.slot?.shown == "5"
   expect complaint(each(`sum(a)`, `sum(#a #b)`, `sum(#a in Ann)`, `sum(#a in "Ann)`)) is not none
+}
+
+test "a mark keeps all of its tags, and a total all of its titles" {
+  total = read_mark("SUM(#a IN \"A\" / \"Big\n  Shop\" / \"C\" / \"D\") #1099 #b #c #d #e", 0)
+  expect total.formula?.references == [:total("a", :section(["A", "Big Shop", "C", "D"]))]
+  expect total.tags == ["1099", "b", "c", "d", "e"]
 }
