@@ -55,6 +55,24 @@ test "notes with a mark that can't be read are left alone" with scenarios {
   })
 }
 
+test "every mistake is printed, and gives the same exit code in a dry run" with scenarios {
+  with_notes("\{a}\n\{1 / 0}", () => {
+    run = run_command(each("notes", "-n notes"))
+    expect run.exit_code == 1
+    expect run.stderr
+      == "notes:1: can't work out \{a}: nothing is named a\n"
+        + "notes:2: can't work out \{1 / 0}: it divides by zero\n"
+  })
+}
+
+test "guesses and missing amounts aren't mistakes" with scenarios {
+  with_notes(`{a = ?} {b = ~2} {a + b} {b * 2}`, () => {
+    run = run_command("notes")
+    expect run.exit_code == 0 and run.stderr == ""
+    expect read_file("notes") == `{a = ?} {b = ~2} {a + b => ?} {b * 2 => ~4}`
+  })
+}
+
 test "a file that's missing or isn't text is refused" with scenarios {
   with_notes("", () => {
     flag = each("", "-n ")
@@ -79,6 +97,15 @@ test "a report that nobody reads doesn't stop the save" with scenarios {
   })
 }
 
+test "mistakes are printed even if the report is lost" with scenarios {
+  with_notes(`{a}`, () => {
+    process = start_command("notes")
+    process.close_output()
+    expect process.wait_for_exit(1m) == 3
+    expect process.stderr().starts_with("notes:1: can't work out \{a}: nothing is named a\n")
+  })
+}
+
 test "whatever fails, the notes are the old ones or the new ones" with scenarios {
   with_notes(stale, () => check_all_or_nothing("notes"))
 }
@@ -89,11 +116,12 @@ test "two runs at once act as if one ran after the other" with scenarios {
 
 test "what an editor saves during a run is kept" with scenarios {
   edited = `Now {a = 5}, so {b = a * 2 => 3}.`
+  refreshed_edit = `Now {a = 5}, so {b = a * 2 => 10}.`
   with_notes(stale, () => {
     var endings = List<Text>()
     for operation in 1..=40 {
       write_file("notes", stale)
-      (_, save) = sim.pause_at_file_operation(
+      (run, save) = sim.pause_at_file_operation(
         operation,
         1m,
         () => run_command("notes"),
@@ -101,6 +129,13 @@ test "what an editor saves during a run is kept" with scenarios {
       )
 
       if operation == 40 { expect save is none }  // So no operation was left out.
+
+      // The report is about the version that was refreshed.
+      is_edit_refreshed = read_file("notes") == refreshed_edit
+      expect run == CommandResult {
+        stdout: if is_edit_refreshed { "Changed:\n  line 1: b is 10 (was 3)\n" } else { changes },
+      }
+
       if save is not none {
         endings.push(read_file("notes") else panic("the notes are gone"))
       }
@@ -110,6 +145,6 @@ test "what an editor saves during a run is kept" with scenarios {
     // in the instant between io.update's last look at the file and its rename, which is five calls.
     expect endings.count(ending => ending == fresh) == 5
     endings.dedup()
-    expect endings == [`Now {a = 5}, so {b = a * 2 => 10}.`, fresh, edited]
+    expect endings == [refreshed_edit, fresh, edited]
   })
 }

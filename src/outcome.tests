@@ -30,6 +30,10 @@ test "an error is passed on ahead of a missing amount" {
   expect outcome == :error(:inherited) and outcome.text() == "error"
 }
 
+test "a formula that waits for a missing amount isn't tried yet" {
+  expect outcome_of("a / 0", [[:missing(Set.of([1]))]]) == :missing(Set.of([1]))
+}
+
 test "a result that can't be written exactly is an error" {
   expect outcome_of("a / 3", [[amount("100")]]) == :error(:endless)
   expect outcome_of("3 / a", [[amount("0.00")]]) == :error(:division_by_zero)

@@ -39,6 +39,10 @@ test "confirming a guess is a change, even if the number is the same" {
   expect refreshed.summary == "Changed:\n  line 1: b is 5 (was ~5)\n"
 }
 
+test "a gain that turns into a loss is a change" {
+  expect refresh(`{a = 0 - 5 => 5}`).summary == "Changed:\n  line 1: a is -5 (was 5)\n"
+}
+
 test "notes with nothing to change are left as they are" {
   text = each("", "Just words.\r\n", `{a = 1.0} {a => 1}`)
   expect refresh(text) == Refreshed { text, summary: "No result changed.\n", mistakes: [] }
