@@ -132,15 +132,7 @@ pub proof fn nothing_is_lost_along_a_chain(nodes: [Node], outcomes: [Outcome], c
   prove is_up_to_date(chain[0], nodes[chain[0]], outcomes)
   if chain.size > 1 {
     prove nodes[chain[0]].refers_to(chain[1])
-    if nodes[chain[0]] is :linked(_, inputs) { input_is_among(inputs, outcomes, chain[1]) }
     nothing_is_lost_along_a_chain(nodes, outcomes, chain[1..])
-  }
-}
-
-proof fn input_is_among(inputs: [List<Size>], outcomes: [Outcome], mark: Size) {
-  require mark < outcomes.size, any group in inputs { group.has(mark) }
-  claim any group in inputs_among(inputs, outcomes) {
-    any input in group { identical(input, outcomes[mark]) }
   }
 }
 

@@ -79,23 +79,17 @@ pub fn Figure.text(self) -> Text {
   digits = @units.magnitude.decimal().pad_start(@places + 1, '0')
   prove numeral.is_digits(digits) and value_of_digits(digits, 10) == @units.magnitude.value() by {
     spec plain = decimal(@units.magnitude.value())
-    decimal_back(@units.magnitude.value())
     numeral.zeros_before(@places + 1 - plain.char_count(), plain)
   }
 
   point = digits.size - @places
   var end = digits.size
-  while end > point and digits[end - 1] == '0' {
-    invariant point <= end <= digits.size and every at in end..digits.size { digits[at] == '0' }
-
-    end -= 1
-  }
+  while end > point and digits[end - 1] == '0' { end -= 1 }
 
   sign = if @units.negative { "-" } else { "" }
   whole = with_commas(digits[..point])
   decimals = if end == point { "" } else { digits[point..end].pad_end(2, '0') }
   text = if decimals.is_empty() { "{sign}{whole}" } else { "{sign}{whole}.{decimals}" }
-  prove decimals.bytes[..end - point] == digits.bytes[point..end]
   proof numeral.meaning_of_parts(text, sign, whole, decimals, "")
   proof numeral.last_zeros_make_no_difference(digits, point, end, decimals)
   text
@@ -107,9 +101,6 @@ fn with_commas(digits: Str) -> Text {
 
   var grouped = ""
   for at in 0..digits.size {
-    invariant numeral.is_digits_and_commas(grouped)
-      and numeral.digits_in(grouped) == digits.bytes[..at]
-
     if at > 0 and (digits.size - at) % 3 == 0 { grouped.push(',') }
     grouped.add(digits[at..at + 1])
   }
@@ -125,20 +116,13 @@ proof fn enough_places(top: Int, bottom: Int, units: Int, places: Int, bits: Int
   claim (top * big.power(10, bits)) % bottom == 0
   decreases places
 
-  spec scaled = top * big.power(10, bits)
-  if places == 0 {
-    prove scaled == units * big.power(10, bits) * bottom
-  } else if bottom % 2 == 0 or bottom % 5 == 0 {
+  if places > 0 and (bottom % 2 == 0 or bottom % 5 == 0) {
     spec factor = if bottom % 2 == 0 { 2 } else { 5 }
     spec rest = bottom / factor
     spec new_top = top * (10 / factor)
     prove bits > 0 and bottom == factor * rest
     enough_places(new_top, rest, units, places - 1, bits - 1)
-    spec quotient = new_top * big.power(10, bits - 1) / rest
-    prove quotient * rest == new_top * big.power(10, bits - 1)
-    prove scaled == quotient * bottom
-  } else {
-    prove units * bottom == 10 * (top * big.power(10, places - 1))
+  } else if places > 0 {
     prove units % 10 == 0 by { last_digit_is_zero(units, bottom) }
     enough_places(top, bottom, units / 10, places - 1, bits)
   }

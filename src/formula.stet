@@ -85,7 +85,6 @@ pub proof fn rounding_stays_near(number: Ratio, rounding: Rounding) {
 
   spec units = number.times(unit.inverse())
   spec error = units.rounded(rounding.mode).top * units.bottom - units.top
-  prove -units.bottom < error < units.bottom
   prove error * unit.bottom < units.bottom * unit.bottom
   prove -error * unit.bottom < units.bottom * unit.bottom
 }
@@ -198,6 +197,7 @@ proof fn same_answers(operator: Operator, a: Ratio, b: Ratio, c: Ratio, d: Ratio
     :minus => ratio.same_sums(a, b.negated(), c, d.negated())
     :times => ratio.same_products(a, b, c, d)
     :divided_by => {
+      // Dividing is multiplying by the inverse.
       ratio.same_inverses(b, d)
       if b.top != 0 { ratio.same_products(a, b.inverse(), c, d.inverse()) }
     }

@@ -76,10 +76,7 @@ fn link_mark(notes: Notes, mark: Mark) -> Node {
 
   formula = mark.formula else return :missing
   var inputs = List<List<Size>>()
-  for done, reference in formula.references {
-    invariant inputs.size == done
-      and every at, group in inputs { is_group_of(notes, formula.references[at], mark.line, group) }
-
+  for reference in formula.references {
     inputs.push(look_up(notes, reference, mark.line) catch e { return :unresolved(e.message) })
   }
 

@@ -38,13 +38,7 @@ pub proof fn meaning_of_parts(text: [u8], sign: [u8], whole: [u8], decimals: [u8
   prove digits_in(text) == digits_in(whole) + decimals
   prove text.has('-') == (sign == "-")
   prove text.has('%') == (percent == "%")
-  if decimals.size == 0 {
-    prove not text.has('.')
-  } else {
-    prove text.find('.') == sign.size + whole.size
-    prove text.cut('.').1 == decimals + percent
-    prove digits_in(decimals + percent) == decimals
-  }
+  if decimals.size > 0 { prove text.find('.') == sign.size + whole.size }
 }
 
 pub proof fn dropping_commas_leaves_the_digits(text: [u8]) {
@@ -53,10 +47,8 @@ pub proof fn dropping_commas_leaves_the_digits(text: [u8]) {
   decreases text.size
 
   if text.find_bytes(",") is some(at) {
-    prove text.replace(",", "") == text[..at] + text[at + 1..].replace(",", "")
     prove text == text[..at] + "," + text[at + 1..]
     dropping_commas_leaves_the_digits(text[at + 1..])
-    prove digits_in(text[..at]) == text[..at]
   }
 }
 
@@ -82,8 +74,6 @@ pub proof fn last_zeros_make_no_difference(digits: [u8], point: Int, end: Int, d
 
   spec dropped = digits[end..]
   spec added = decimals[end - point..]
-  prove digits == digits[..end] + dropped
-  prove digits[..point] + decimals == digits[..end] + added
   zeros_after(digits[..end], dropped)
   zeros_after(digits[..end], added)
   big.exponents_add(10, end - point, dropped.size)

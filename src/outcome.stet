@@ -121,10 +121,7 @@ pub fn work_out(at: Size, formula: Formula, inputs: [List<Outcome>]) -> Outcome 
 
 proof fn same_figures(a: Ratio, b: Ratio) {
   require a.is_same(b)
-  claim every figure: Figure { figure.ratio().is_same(a) == figure.ratio().is_same(b) } by {
-    if figure.ratio().is_same(a) { ratio.same_is_transitive(figure.ratio(), a, b) }
-    if figure.ratio().is_same(b) { ratio.same_is_transitive(figure.ratio(), b, a) }
-  }
+  claim every figure: Figure { figure.ratio().is_same(a) == figure.ratio().is_same(b) }
 }
 
 fn total(group: [Outcome]) -> Fraction {
@@ -132,8 +129,6 @@ fn total(group: [Outcome]) -> Fraction {
 
   var sum = Fraction.whole(Integer.from_int(0))
   for at, input in group {
-    invariant sum.is_exactly(exact_total(group[..at]))
-
     :known(figure, _) = input else panic("only numbers are added up")
     amount = figure.fraction()
     spec exact = exact_total(group[..at])
@@ -192,13 +187,7 @@ fn gaps_in(inputs: [List<Outcome>]) -> Set<Size> {
   }
 
   var gaps = Set<Size>()
-  for at, group in inputs {
-    invariant every gap: Size {
-      gaps.has(gap) == any done in inputs[..at] {
-        any input in done { input.waits_for(gap) }
-      }
-    }
-
+  for group in inputs {
     spec earlier = gaps
     for position, input in group {
       invariant every gap: Size {

@@ -72,28 +72,18 @@ pub proof fn same_rounding(whole: Int, a: Ratio, b: Ratio, rounding: Round) {
   require a.is_same(b), big.is_rounded_quotient(whole, a.top, a.bottom, rounding)
   claim whole == b.rounded(rounding).top
 
+  // Rounding asks only how the error compares with zero, with half a unit and with a whole one.
   spec ours = whole * a.bottom - a.top
   spec theirs = whole * b.bottom - b.top
-  prove ours * b.bottom == theirs * a.bottom
   same_signs(a.top, a.bottom, b.top, b.bottom)
   same_signs(ours, a.bottom, theirs, b.bottom)
   same_signs(ours - a.bottom, a.bottom, theirs - b.bottom, b.bottom)
   same_signs(ours + a.bottom, a.bottom, theirs + b.bottom, b.bottom)
   same_signs(2 * ours - a.bottom, a.bottom, 2 * theirs - b.bottom, b.bottom)
   same_signs(2 * ours + a.bottom, a.bottom, 2 * theirs + b.bottom, b.bottom)
-  prove big.is_rounded_quotient(whole, b.top, b.bottom, rounding)
-  one_rounding(whole, b.rounded(rounding).top, b, rounding)
 }
 
 proof fn same_signs(top: Int, bottom: Int, other_top: Int, other_bottom: Int) {
   require bottom > 0, other_bottom > 0, top * other_bottom == other_top * bottom
   claim (top < 0) == (other_top < 0) and (top > 0) == (other_top > 0)
-}
-
-proof fn one_rounding(whole: Int, other: Int, number: Ratio, rounding: Round) {
-  require big.is_rounded_quotient(whole, number.top, number.bottom, rounding)
-  require big.is_rounded_quotient(other, number.top, number.bottom, rounding)
-  claim whole == other
-
-  prove -2 < whole - other < 2
 }

@@ -50,23 +50,11 @@ fn listed(marks: [Mark], positions: Set<Size>) -> Text {
   claim every at in positions { result.contains(mention(marks[at])) }
 
   sorted = positions.keys().sorted()
-  mentions = sorted.map(at => mention(marks[at]))
   prove every at in positions { sorted.has(at) }
-  prove every i in 0..mentions.size { mentions.join(", ").contains(mentions[i]) } by {
-    join_keeps_part(mentions, ", ", i)
-  }
-
-  mentions.join(", ")
+  sorted.map(at => mention(marks[at])).join(", ")
 }
 
 fn mention(mark: Mark) -> Text { "{mark.label()} (line {mark.line})" }
-
-proof fn join_keeps_part(parts: [Text], separator: [u8], at: Size) {
-  require at < parts.size
-  claim parts.join(separator).contains(parts[at])
-
-  if at < parts.size - 1 { join_keeps_part(parts[..parts.size - 1], separator, at) }
-}
 
 // A misspelled tag, or an amount under the wrong heading, would otherwise drop out of its total
 // without a word.

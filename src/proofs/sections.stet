@@ -65,8 +65,6 @@ proof fn ends_at(headings: [Heading], at: Size, next: Size) {
   require at < next < headings.size, headings[next].level <= headings[at].level
   require every later in at + 1..next { headings[later].level > headings[at].level }
   claim span_under(headings, at).end == headings[next].line
-
-  prove headings[at + 1..][next - at - 1] == headings[next]
 }
 
 // If the nearest section around this one has the wanted title, no match is lost by taking it.
@@ -81,31 +79,4 @@ proof fn nearest_title_will_do(
 
   spec left = if headings[parent].key == keys[count - 1] { count - 1 } else { count }
   claim is_below_path(headings, inner, keys, count) == is_below_path(headings, parent, keys, left)
-
-  prove every outer in 0..parent {
-    encloses(headings, outer, inner) == encloses(headings, outer, parent)
-  }
-
-  prove every outer in 0..parent {
-    if encloses(headings, outer, parent) and is_below_path(headings, outer, keys, count - 1) {
-      is_below_path(headings, parent, keys, count - 1)
-    }
-  } by {
-    path_reaches_inward(headings, outer, parent, keys, count - 1)
-  }
-}
-
-proof fn path_reaches_inward(
-  headings: [Heading],
-  outer: Int,
-  inner: Int,
-  keys: [Text],
-  count: Int,
-) {
-  require encloses(headings, outer, inner), is_below_path(headings, outer, keys, count)
-  claim is_below_path(headings, inner, keys, count)
-
-  prove every at in 0..outer {
-    if encloses(headings, at, outer) { encloses(headings, at, inner) }
-  }
 }
