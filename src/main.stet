@@ -34,11 +34,11 @@ fn run(path: Path, is_dry_run: Bool) -> Refreshed {
 fn save_refreshed(path: Path) -> Refreshed {
   var latest: Refreshed? = none
   io.update(path, contents => {
-    // What's saved is what the file held, refreshed.
+    // What's saved is what the file held, refreshed. Notes that can't be read aren't saved.
     claim if succeeds {
       contents is some(held)
         and held.utf8() is some(text)
-        and if notes.read(text) returns found { refresh.is_refreshed(found, result) }
+        and refresh.is_refreshed(notes.read(text), result)
     }
 
     bytes = contents else fail io.error(path, :missing)
