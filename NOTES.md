@@ -36,7 +36,10 @@ ones that the owner is likeliest to want otherwise.
 - Gaining or losing a `~` is reported as a change.
 - `error` wins over `?`. A result with no number isn't listed as resting on a guess, but every guess
   is listed.
+- A formula's arithmetic isn't tried while it waits for a missing amount. So `bonus / 0` is `?` until
+  the bonus is known, and only then an error.
 - A formula that has an unknown name or section, or a total of nothing, isn't worked out at all. So
   its other totals count nothing, and the report may list their amounts as in no total.
-- The notes have to be UTF-8. Line endings and a byte-order mark are kept.
+- The notes have to be UTF-8. Line endings and a byte-order mark are kept. A line ends with LF or
+  CR LF, so a CR alone doesn't begin a heading. Nor does a `#` with a no-break space after it.
 - A formula may nest 500 deep, so that it can't overflow the stack. There's no other limit.

@@ -68,21 +68,46 @@ couldn't be printed.
 
 ## How sure it is
 
-**Proved,** for the marks and references that were found in the notes:
-- Each addition, subtraction, multiplication, division and comparison is exact, and so is turning a
-  result into a decimal. Rounding to a whole number of units goes the way that it's asked to.
-- A formula gets a number only if everything that it needs has one, however indirectly. That number
-  comes from this run's final values.
-- A number gets a `~` exactly when its own formula has a guess, or something that it needs has a `~`.
-- A total takes each mark that has its tag and is within its section's lines once, and no others. It
-  is never a total of nothing.
-- The code for a dry run writes no file.
+**Proved,** of the text that's saved, starting from the marks and headings that were read:
+- Each result's digits spell exactly the number that its formula gives. That covers `+`, `-`, `*`, `/`,
+  `min`, `max`, totals and each kind of rounding, which moves a number by less than its unit.
+- Each result comes from this run's final values, whatever order the marks are in.
+- A number has a `~` exactly when its own formula has a guess, or something that it needs has a `~`.
+- A formula has a number only if everything that it needs has one, however indirectly.
+- A result is `error` if it has an unknown name or section, has a total of nothing, is in a circle or
+  needs an error. Otherwise it's `?` if it's a missing amount or needs one. Otherwise it's `error` if
+  it divides by zero or no decimal equals it, and a number if not.
+- A name stands for the one mark that has it. A total takes each mark that has its tag and is within
+  its section's lines once, and no others. A section runs to the next heading that's no deeper, and
+  titles that fit two sections are an error.
+- Each result goes in the place that was found for it, and the text between those places is copied.
 
-**Checked on every run,** before anything is saved: nothing but the results differs from the old text.
+These parts are proved too:
+- A number that's accepted, such as `1,200.50` or `7.65%`, is read as the value that it spells.
+- A line that's examined is a heading exactly when it has up to three spaces, one to six `#`, and
+  then whitespace or nothing. Its level is the number of `#`.
+- A list of the guesses or missing amounts behind a result leaves none out, and the record of which
+  amounts are totaled has just those that some total counts. Putting these in the report is only tested.
+- The notes are only written by the library's whole-file update, and not if a mark can't be read.
+  The code for a dry run writes no file.
 
-**Only tested:** reading marks and headings, looking up names and sections, putting the operations
-together as a formula or a total says, writing digits into the right place, that a result gets a
-number whenever it can, and the report. Whole runs are compared with a separate, plain model on
-generated notes. Simulations check that a crash, a power cut, a failing disk or a second run at the same time
-leaves the old notes or the new ones. If an editor saves during a run, its version is kept, unless
-it saves in the instant before the refreshed file takes the old one's place.
+The proofs are about runs that finish, and rely on the libraries' own claims.
+
+**Checked on every run,** before anything is saved. If one of these fails, the run stops:
+- Nothing but the results differs from the old text.
+- The order of work, which a library finds, left no sound formula as an error. So that part of the
+  rule about `error` holds because it's checked.
+- A common factor, which a library finds, divides both parts of its fraction.
+
+**Only tested:**
+- Reading the notes: finding the marks and the starts of lines, and which line each is on; a mark's
+  name, tags, `~` and the place for its result; the order of a formula's operations; a heading's
+  title; which spellings count as the same name; and which numbers are refused.
+- Where a result's commas go, and how many zeros it ends with.
+- That a second run changes nothing.
+- The report, the messages about mistakes and the exit codes.
+
+The refreshed text, the whole report and the mistakes are compared with a separate, plain model on
+generated notes. Simulations check that a crash, a power cut, a failing disk or a second run at the
+same time leaves the old notes or the new ones. If an editor saves during a run, its version is kept,
+unless it saves in the instant before the refreshed file takes the old one's place.
