@@ -55,3 +55,11 @@ test "a section has to be the only one of its name" {
 }
 
 test "a total can't include itself" { expect total(`sum(#gift) #gift`) == "it depends on itself" }
+
+// Pasting, joining two files or holding Option a moment too long puts these characters in.
+test "a heading counts even with a character in it that can't be seen" {
+  heading = each("#\u{a0}Bob Lee", "\u{feff}# Bob Lee", "# Bob\u{a0}Lee", "# Bob Lee\t##")
+  text = ["# Ann", `{1 #g} {sum(#g here)} {sum(#g in "Bob Lee")}`, heading, `{20 #g}`].join("\n")
+  expect refresh.refresh(text).text.lines()[1]
+    == `{1 #g} {sum(#g here) => 1} {sum(#g in "Bob Lee") => 20}`
+}
