@@ -442,11 +442,14 @@ fn expected_mistakes(entries: [Entry]) -> List<Text> {
   mistakes
 }
 
-fn compare_with_model(entries: [Entry]) {
+fn compare_with_model(entries: [Entry]) { compare_as_typed(entries, text => text) }
+
+// `typed` may write the notes in another way, as long as they look the same.
+fn compare_as_typed(entries: [Entry], typed: fn(Str) -> Text) {
   results = List.filled_by(entries.size, at => expected_result(entries, at))
-  expected = write_notes(entries, at => results[at])
+  expected = typed(write_notes(entries, at => results[at]))
   warnings = expected_warnings(entries, results)
-  first = refresh.refresh(write_notes(entries, at => entries[at].old_result))
+  first = refresh.refresh(typed(write_notes(entries, at => entries[at].old_result)))
   expect first.text == expected
   expect first.summary == expected_changes(entries, results) + warnings
   expect first.mistakes.map(it => "{it.line}: {it.message}") == expected_mistakes(entries)
@@ -456,11 +459,45 @@ fn compare_with_model(entries: [Entry]) {
   expect second.text == expected and second.summary == "No result changed.\n" + warnings
 }
 
-test "a run agrees with the model, and a second run changes nothing" (seed: u64) {
+fn some_entries(seed: u64) -> List<Entry> {
   var rng = random.new(seed), entries = List<Entry>()
   count = 1 + rng.below(12)
   for _ in 0..count { entries.push(some_entry(edit rng, count)) }
-  compare_with_model(entries)
+  entries
+}
+
+test "a run agrees with the model, and a second run changes nothing" (seed: u64) {
+  compare_with_model(some_entries(seed))
+}
+
+const blanks = " \t\u{a0}\u{2002}\u{2003}\u{2007}\u{2009}\u{200a}\u{202f}\u{205f}\u{3000}"
+const invisibles = "\u{ad}\u{200b}\u{200c}\u{200d}\u{200e}\u{200f}\u{202a}\u{2060}\u{fe0f}\u{feff}"
+
+fn some_char(edit rng: Rng, choices: Str) -> Char {
+  choices.char_list()[rng.below(choices.char_count())]
+}
+
+// Any blank may stand for a space, and what's invisible may be anywhere.
+fn disguised(edit rng: Rng, heading: Str) -> Text {
+  var text = ""
+  for c in (heading + one_of(edit rng, ["", " ", " ##"])).chars {
+    if rng.below(8) == 0 { text.push_char(some_char(edit rng, invisibles)) }
+    text.push_char(if c == ' ' { some_char(edit rng, blanks) } else { c })
+  }
+
+  text
+}
+
+test "notes that look the same have the same results and report" (seed: u64, typing_seed: u64) {
+  compare_as_typed(some_entries(seed), text => {
+    var rng = random.new(typing_seed), typed = ""
+    for line in text.lines() {
+      typed.add(if line.starts_with("#") { disguised(edit rng, line) } else { line })
+      typed.add("\n")
+    }
+
+    typed
+  })
 }
 
 // Those notes are mostly about what depends on what. These have deep formulas, over amounts that
