@@ -41,5 +41,5 @@ ones that the owner is likeliest to want otherwise.
 - A formula that has an unknown name or section, or a total of nothing, isn't worked out at all. So
   its other totals count nothing, and the report may list their amounts as in no total.
 - The notes have to be UTF-8. Line endings and a byte-order mark are kept. A line ends with LF or
-  CR LF, so a CR alone doesn't begin a heading. Nor does a `#` with a no-break space after it.
+  CR LF, so a CR alone doesn't begin a heading.
 - A formula may nest 500 deep, so that it can't overflow the stack. There's no other limit.

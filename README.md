@@ -51,7 +51,8 @@ When you know the real figure, take out its `~` and run it again.
 | `\{` and `\}` | Plain braces. Every other brace has to be part of a mark. |
 
 A name begins with a letter, and has letters, digits and `_`. A heading is a line that begins with
-`#`, `##` and so on, and then a space. Capitals don't matter in names, tags or headings.
+`#`, `##` and so on, and then a space. Capitals don't matter in names, tags or headings. In a heading,
+a no-break space is a space like any other, and invisible characters make no difference.
 
 ## What you get
 

@@ -27,7 +27,6 @@ pub data Mistake { line: Int, message: Text }
 // If a mark can't be read, there's no telling which totals it belongs to. So no result is safe.
 pub data Unreadable { mistakes: List<Mistake> }
 
-const byte_order_mark = "\u{feff}"
 const braces = ascii_set("\{}")
 
 // Every brace is part of a mark unless it follows a backslash, so a slip can't turn an amount into
@@ -38,12 +37,11 @@ pub fn read(text: Str) -> Notes fails Unreadable {
   var notes = Notes { text }, headings = List<Heading>(), mistakes = List<Mistake>()
   lines = LineIndex.new(text)
   var input = scan.new(text)
-  _ = input.eat(byte_order_mark)
-  beginning = input.offset()
   while not input.is_at_end() {
     start = input.offset()
-    if start == beginning or text[start - 1] == '\n' {
-      if sections.read_heading(input.rest, lines.line_at(start)) is some(heading) {
+    if start == 0 or text[start - 1] == '\n' {
+      seen = syntax.as_seen(input.rest.cut('\n').0)
+      if sections.read_heading(seen, lines.line_at(start)) is some(heading) {
         headings.push(heading)
       }
     }

@@ -97,8 +97,8 @@ pub fn read_heading(text: Str, line: Int) -> Heading? {
 }
 
 fn without_closing_hashes(title: Str) -> Str {
-  (before, some(last)) = title.cut_last(' ') else return title
-  if last.bytes.all(byte => byte == '#') { before } else { title }
+  last = title.words().last() else return title
+  if last.bytes.all(byte => byte == '#') { title.trim_suffix(last) } else { title }
 }
 
 pub fn Outline.new(headings: [Heading]) -> Outline {

@@ -12,7 +12,18 @@ const currency_signs: List<Text> = ["$", "£", "€"]
 type Parser { input: Scanner, references: List<Reference> = [], has_guess: Bool = false }
 
 // Names, tags and headings match whatever their case and spacing.
-pub fn key(name: Str) -> Text { unicode.name_key(on_one_line(name)) }
+pub fn key(name: Str) -> Text { unicode.name_key(on_one_line(as_seen(name))) }
+
+// The text as a reader sees it: nothing in it is invisible, and any blank but a tab is a space.
+pub fn as_seen(text: Str) -> Text {
+  var seen = ""
+  for c in text.chars {
+    if unicode.is_default_ignorable(c) { continue }
+    seen.push_char(if c.is_space() and c != '\t' { ' ' } else { c })
+  }
+
+  seen
+}
 
 fn on_one_line(text: Str) -> Text { text.words().list().join(" ") }
 
