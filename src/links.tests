@@ -63,3 +63,10 @@ test "a heading counts even with a character in it that can't be seen" {
   expect refresh.refresh(text).text.lines()[1]
     == `{1 #g} {sum(#g here) => 1} {sum(#g in "Bob Lee") => 20}`
 }
+
+test "a heading counts after a line that ends with a CR alone" {
+  text = "# Ann\r\{1 #g} \{sum(#g here)}\r# Bob\r\{20 #g}"
+  refreshed = refresh.refresh(text)
+  expect refreshed.text == "# Ann\r\{1 #g} \{sum(#g here) => 1}\r# Bob\r\{20 #g}"
+  expect refreshed.summary.ends_with("  line 4: #g on \{20 #g}\n")
+}
