@@ -493,7 +493,7 @@ test "notes that look the same have the same results and report" (seed: u64, typ
     var rng = random.new(typing_seed), typed = ""
     for line in text.lines() {
       typed.add(if line.starts_with("#") { disguised(edit rng, line) } else { line })
-      typed.add("\n")
+      typed.add(one_of(edit rng, ["\n", "\r\n", "\r"]))
     }
 
     typed
