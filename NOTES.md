@@ -40,6 +40,6 @@ ones that the owner is likeliest to want otherwise.
   the bonus is known, and only then an error.
 - A formula that has an unknown name or section, or a total of nothing, isn't worked out at all. So
   its other totals count nothing, and the report may list their amounts as in no total.
-- The notes have to be UTF-8. Line endings and a byte-order mark are kept. A line ends with LF or
-  CR LF, so a CR alone doesn't begin a heading.
+- The notes have to be UTF-8. Line endings and a byte-order mark are kept. A line ends with LF,
+  CR LF or a CR alone, as in Markdown.
 - A formula may nest 500 deep, so that it can't overflow the stack. There's no other limit.

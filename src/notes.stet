@@ -35,12 +35,13 @@ pub fn read(text: Str) -> Notes fails Unreadable {
   claim if succeeds { result.text == text }
 
   var notes = Notes { text }, headings = List<Heading>(), mistakes = List<Mistake>()
-  lines = LineIndex.new(text)
+  lf_text = with_lf_endings(text)
+  lines = LineIndex.new(lf_text)
   var input = scan.new(text)
   while not input.is_at_end() {
     start = input.offset()
-    if start == 0 or text[start - 1] == '\n' {
-      seen = syntax.as_seen(input.rest.cut('\n').0)
+    if start == 0 or lf_text[start - 1] == '\n' {
+      seen = syntax.as_seen(lf_text[start..].cut('\n').0)
       if sections.read_heading(seen, lines.line_at(start)) is some(heading) {
         headings.push(heading)
       }
@@ -72,6 +73,9 @@ pub fn read(text: Str) -> Notes fails Unreadable {
   notes.outline = Outline(headings)
   notes
 }
+
+// As in Markdown, a line ends with LF, CR LF or a CR alone. Every byte keeps its position.
+fn with_lf_endings(text: Str) -> Text { text.replace("\r\n", " \n").replace("\r", "\n") }
 
 const stray_brace = `this } closes nothing (for a plain brace, write \})`
 const unclosed_brace = `this { is never closed (for a plain brace, write \{)`
