@@ -74,6 +74,11 @@ test "a formula that could be misread is refused" {
   expect answer("mean(1, 2)").starts_with("mean isn't one of")
 }
 
+test "a comma that may be meant to separate values isn't taken for a part of a number" {
+  expect answer(each("min(150 * 2,500,(400 + 0))", "max((1 + 1),100,200)"))
+    == "put a space after each comma that separates values, as in min(5, 1,000)"
+}
+
 test "a formula may be long, but not endlessly deep" {
   expect answer("1" + " + 1".repeat(20_000)) == "20,001"
   expect answer("(1 + ".repeat(400) + "1" + ")".repeat(400)) == "401"
