@@ -79,6 +79,38 @@ test "a comma that may be meant to separate values isn't taken for a part of a n
     == "put a space after each comma that separates values, as in min(5, 1,000)"
 }
 
+// Each is written in a way that begins or ends differently. They're in order of size.
+const ascending: List<Text> = [
+  "-300", "5", "20.50", "round(75)", "100", "2 * 125", "$400", "1,000", "~2,500.75", "30000",
+]
+
+fn has_comma_between_digits(text: [u8]) -> Bool {
+  for at in 0..text.size {
+    if text[at..] is ['0'..='9', ',', '0'..='9', ..] { return true }
+  }
+
+  false
+}
+
+test "min and max give the right value or are refused, however their commas are spaced" {
+  (function, separator) = (each("min", "max"), each(", ", ",\n", ","))
+  for a in 0..ascending.size {
+    for b in 0..ascending.size {
+      for c in 0..ascending.size {
+        values = [a, b, c].map(at => ascending[at])
+        text = "{function}({values.join(separator)})"
+        if separator == "," and complaint(text) is not none {
+          expect has_comma_between_digits(text)
+          continue
+        }
+
+        wanted = if function == "min" { min(a, min(b, c)) } else { max(a, max(b, c)) }
+        expect (text, answer(text)) == (text, answer(ascending[wanted]))
+      }
+    }
+  }
+}
+
 test "a formula may be long, but not endlessly deep" {
   expect answer("1" + " + 1".repeat(20_000)) == "20,001"
   expect answer("(1 + ".repeat(400) + "1" + ")".repeat(400)) == "401"
