@@ -27,6 +27,8 @@ ones that the owner is likeliest to want otherwise.
 - `$`, `£` or `€` may come before a number, and mean nothing: currencies aren't told apart, and
   results have no sign for one.
 - A number that could be misread is refused, such as `12,50`, `1.234,56`, `.5` or `(500)`.
+  So is a `min` or `max` that has both a comma in a number and a comma with no space after it, such as
+  `min(a,100,200)`. `max(0,a)` is fine.
 - A mark may wrap over lines. It belongs to the line and the section where it begins.
 - Tags may have `-` and may begin with a digit, as `#w-2` and `#1099` do.
 - A heading's title stops at its first `{`. Underlined headings aren't headings, and backticks and

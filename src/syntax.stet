@@ -9,7 +9,12 @@ import ./mark { Mark, Slot }
 const digits = ascii_set("0123456789")
 const currency_signs: List<Text> = ["$", "£", "€"]
 
-type Parser { input: Scanner, references: List<Reference> = [], has_guess: Bool = false }
+type Parser {
+  input: Scanner,
+  references: List<Reference> = [],
+  has_guess: Bool = false,
+  grouped_numbers: Size = 0,  // How many of the numbers so far had a comma in them.
+}
 
 // Names, tags and headings match whatever their case and spacing.
 pub fn key(name: Str) -> Text { unicode.name_key(on_one_line(as_seen(name))) }
@@ -138,7 +143,7 @@ fn Parser.operand(edit self) -> Expression {
     return inner
   }
 
-  name = read_name(edit @input) else return :number(read_number(edit @input))
+  name = read_name(edit @input) else return :number(@number())
   if not @input.eat_token("(") { return @refer_to(:name(name)) }
   call = @arguments(name)
   expect_closing(edit @input)
@@ -189,9 +194,19 @@ fn read_title(edit input: Scanner) -> Text {
 }
 
 fn Parser.extreme(edit self, operator: Operator) -> Expression {
+  grouped_before = @grouped_numbers
   first = @sum()
-  var steps = List<Step>()
-  while @input.eat_token(",") { steps.push(Step { operator, operand: @sum() }) }
+  var steps = List<Step>(), is_spaced = true
+  while @input.eat_token(",") {
+    if @input.peek()?.is_space() == false { is_spaced = false }
+    steps.push(Step { operator, operand: @sum() })
+  }
+
+  // Someone who writes min(a,100,200) may mean three values or two.
+  if not is_spaced and @grouped_numbers > grouped_before {
+    fail @input.error("put a space after each comma that separates values, as in min(5, 1,000)")
+  }
+
   if steps.is_empty() {
     fail @input.error("{operator.name} needs two or more values, as in {operator.name}(5, 100)")
   }
@@ -205,27 +220,28 @@ fn Parser.rounded(edit self, mode: Round) -> Expression {
     fail @input.error("to round to cents, write round(… to 0.01)")
   }
 
-  unit = if eat_keyword(edit @input, "to") { read_number(edit @input) } else { Figure.one() }
+  unit = if eat_keyword(edit @input, "to") { @number() } else { Figure.one() }
   if unit.units.is_zero() { fail @input.error("nothing can be rounded to 0") }
   :rounded(inner, Rounding { mode, unit })
 }
 
 // A comma between two digits is always part of the number.
-fn read_number(edit input: Scanner) -> Figure {
+fn Parser.number(edit self) -> Figure {
   for sign in currency_signs {
-    if input.eat_token(sign) { break }
+    if @input.eat_token(sign) { break }
   }
 
-  start = input.offset()
-  if input.eat_while(digits).is_empty() { fail expected(edit input, "a number or a name") }
-  while input.rest.bytes is [',' | '.', '0'..='9', ..] {
-    _ = input.next()
-    input.skip_while(digits)
+  start = @input.offset()
+  if @input.eat_while(digits).is_empty() { fail expected(edit @input, "a number or a name") }
+  while @input.rest.bytes is [',' | '.', '0'..='9', ..] {
+    _ = @input.next()
+    @input.skip_while(digits)
   }
 
-  _ = input.eat("%")
-  text = input.text_since(start)
-  Figure.read(text) else fail input.error("{text} isn't a number like 1200, 1,200.50 or 7.5%")
+  _ = @input.eat("%")
+  text = @input.text_since(start)
+  if text.has(',') { @grouped_numbers += 1 }
+  Figure.read(text) else fail @input.error("{text} isn't a number like 1200, 1,200.50 or 7.5%")
 }
 
 fn is_name_part(c: Char) -> Bool {
