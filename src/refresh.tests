@@ -83,6 +83,13 @@ test "an amount isn't pointed out if any one of several totals counts it" {
   expect refresh(text).summary == "No result changed.\n"
 }
 
+test "a typo hides neither the formula's other typos nor its totals" {
+  refreshed = refresh(`{1 #gift} {a = wagse + sum(#gift) + tpis - wagse => error}`)
+  expect refreshed.summary == "No result changed.\n"
+  expect refreshed.mistakes.map(mistake => mistake.message)
+    == ["can't work out a: nothing is named wagse", "can't work out a: nothing is named tpis"]
+}
+
 test "every guess or missing amount behind a result is named, in the order of the notes" {
   (amount, remark) = each(("~1", "all is ~300, resting on"), ("?", "all needs"))
   amounts = List.filled_by(300, at => "\{n{at} = {amount} #t{at % 2}}\n").join("")
