@@ -316,14 +316,14 @@ fn is_guess(entry: Entry) -> Bool { entry.term is some(term) and has_guess(term)
 
 fn references_of(entry: Entry) -> List<Term> { entry.term.map(term => references(term)) else [] }
 
-// The first of an entry's references that stands for nothing.
-fn unknown_in(entries: [Entry], at: Int) -> Term? {
-  references_of(entries[at]).filter(term => meant(entries, at, term).is_empty()).first()
+// The entry's references that stand for nothing.
+fn unknowns_in(entries: [Entry], at: Int) -> List<Term> {
+  references_of(entries[at]).filter(term => meant(entries, at, term).is_empty())
 }
 
 // A formula with an unknown reference needs nothing, since it's never worked out.
 fn inputs_of(entries: [Entry], at: Int) -> List<Int> {
-  if unknown_in(entries, at) is not none { return [] }
+  if not unknowns_in(entries, at).is_empty() { return [] }
   references_of(entries[at]).flat_map(term => meant(entries, at, term))
 }
 
@@ -352,7 +352,6 @@ fn behind(entries: [Entry], at: Int, is_wanted: fn(Entry) -> Bool) -> Text {
 
 fn is_totaled(entries: [Entry], at: Int, tag: Int) -> Bool {
   for other, entry in entries {
-    if unknown_in(entries, other) is not none { continue }
     for term in references_of(entry) {
       :sum(wanted, _) | :here(wanted) = term else continue
       if wanted == tag and meant(entries, other, term).has(at) { return true }
@@ -420,10 +419,10 @@ fn complaint_about(entries: [Entry], unknown: Term) -> Text {
   }
 }
 
-// What's wrong with this entry itself, and not with something that it needs.
+// What's wrong with this entry's own arithmetic, and not with something that it needs.
 fn mistake_in(entries: [Entry], at: Int) -> Text? {
   term = try entries[at].term
-  if unknown_in(entries, at) is some(unknown) { return complaint_about(entries, unknown) }
+  if not unknowns_in(entries, at).is_empty() { return none }
   if needs_of(entries, at).has(at) { return "it depends on itself" }
   values = Map.of(inputs_of(entries, at), input => (input, value_of(entries, input, [])))
   if values.any((_, value) => value is :missing | :error) { return none }
@@ -435,8 +434,11 @@ fn mistake_in(entries: [Entry], at: Int) -> Text? {
 fn expected_mistakes(entries: [Entry]) -> List<Text> {
   var mistakes = List<Text>()
   for at in 0..entries.size {
-    reason = mistake_in(entries, at) else continue
-    mistakes.push("{line_of(entries, at)}: can't work out n{at}: {reason}")
+    var reasons = unknowns_in(entries, at).map(unknown => complaint_about(entries, unknown))
+    if mistake_in(entries, at) is some(reason) { reasons.push(reason) }
+    for reason in reasons {
+      mistakes.push_unique("{line_of(entries, at)}: can't work out n{at}: {reason}")
+    }
   }
 
   mistakes
