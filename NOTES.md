@@ -40,8 +40,8 @@ ones that the owner is likeliest to want otherwise.
   is listed.
 - A formula's arithmetic isn't tried while it waits for a missing amount. So `bonus / 0` is `?` until
   the bonus is known, and only then an error.
-- A formula that has an unknown name or section, or a total of nothing, isn't worked out at all. So
-  its other totals count nothing, and the report may list their amounts as in no total.
+- A formula that has an unknown name or section, or a total of nothing, isn't worked out at all. Each
+  of those is printed, but a circle or a division by zero in it is only found once they're mended.
 - The notes have to be UTF-8. Line endings and a byte-order mark are kept. A line ends with LF,
   CR LF or a CR alone, as in Markdown.
 - A formula may nest 500 deep, so that it can't overflow the stack. There's no other limit.

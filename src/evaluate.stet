@@ -6,8 +6,10 @@ import ./outcome { Outcome }
 // A mark whose references have been looked up.
 pub type Node =
   | missing
-  | unresolved(Text)                           // Says what couldn't be found.
   | linked(Formula, inputs: List<List<Size>>)  // The marks that each reference stands for.
+
+  // Some references stand for no marks, and `reasons` says why.
+  | unresolved(Formula, inputs: List<List<Size>>, reasons: List<Text>)
 
 // Returns each mark's outcome.
 pub fn evaluate(nodes: [Node]) -> List<Outcome> {
@@ -35,7 +37,7 @@ pub fn evaluate(nodes: [Node]) -> List<Outcome> {
     spec earlier = outcomes
     outcomes[mark] = match nodes[mark] {
       :missing => :missing(Set.of([mark]))
-      :unresolved(message) => :error(:unresolved(message))
+      :unresolved(_, _, reasons) => :error(:unresolved(reasons))
       :linked(formula, inputs) => outcome.work_out(mark, formula, outcomes_of(inputs, outcomes))
     }
 
@@ -78,7 +80,7 @@ spec fn is_up_to_date(at: Size, node: Node, outcomes: [Outcome]) -> Bool {
   match node {
     :missing => outcomes[at] is :missing(_)
       and every gap: Size { outcomes[at].waits_for(gap) == (gap == at) }
-    :unresolved(message) => outcomes[at] is :error(:unresolved(shown)) and shown == message
+    :unresolved(_, _, reasons) => outcomes[at] is :error(:unresolved(shown)) and shown == reasons
 
     // There are only so many marks, so if each of these needs another, they lead into a circle.
     :linked(_, _) if outcomes[at] is :error(:circular) => any input in 0..outcomes.size {

@@ -22,7 +22,7 @@ test "a missing amount leaves all that follows from it without a number" {
 
 test "a misspelled name isn't zero" {
   expect outcomes(`{wages = 5} {a = wagse + 1} {a}`)[1..]
-    == [:error(:unresolved("nothing is named wagse")), :error(:inherited)]
+    == [:error(:unresolved(["nothing is named wagse"])), :error(:inherited)]
 }
 
 test "a cycle spoils only itself and what needs it" {

@@ -1,6 +1,6 @@
 // Looks up the marks that each formula refers to.
 import ./evaluate { Node }
-import ./formula { Reference, Scope }
+import ./formula { Formula, Reference, Scope }
 import ./mark { Mark }
 import ./notes { Notes }
 import ./sections { Heading, Outline, Span }
@@ -35,28 +35,31 @@ spec fn lines_of(headings: [Heading], scope: Scope, line: Int) -> Span? {
   }
 }
 
-// Whether `group` has each mark that the reference stands for, once, and no other. It has at least
-// one, since an empty group would add up to zero.
+// Whether `group` has each mark that the reference stands for, once, and no other.
 spec fn is_group_of(notes: Notes, reference: Reference, line: Int, group: [Size]) -> Bool {
-  group.size > 0 and (every i in 1..group.size { group[i - 1] < group[i] }) and every at: Size {
+  (every i in 1..group.size { group[i - 1] < group[i] }) and every at: Size {
     group.has(at) == (at < notes.marks.size and stands_for(notes, reference, line, notes.marks[at]))
   }
 }
 
-spec fn stands_for_nothing(notes: Notes, reference: Reference, line: Int) -> Bool {
-  every mark in notes.marks { not stands_for(notes, reference, line, mark) }
+spec fn are_inputs_of(notes: Notes, formula: Formula, line: Int, inputs: [List<Size>]) -> Bool {
+  inputs.size == formula.references.size
+    and every at, group in inputs { is_group_of(notes, formula.references[at], line, group) }
 }
 
 spec fn is_node_of(notes: Notes, mark: Mark, node: Node) -> Bool {
   written = mark.formula else return node is :missing
   match node {
     :missing => false
-    :unresolved(_) => any reference in written.references {
-      stands_for_nothing(notes, reference, mark.line)
-    }
+
+    // An empty group would add up to zero.
     :linked(formula, inputs) => formula == written
-      and inputs.size == written.references.size
-      and every at, group in inputs { is_group_of(notes, written.references[at], mark.line, group) }
+      and are_inputs_of(notes, written, mark.line, inputs)
+      and every group in inputs { group.size > 0 }
+    :unresolved(formula, inputs, reasons) => formula == written
+      and are_inputs_of(notes, written, mark.line, inputs)
+      and reasons.size > 0
+      and any group in inputs { group.size == 0 }
   }
 }
 
@@ -75,20 +78,28 @@ fn link_mark(notes: Notes, mark: Mark) -> Node {
   claim is_node_of(notes, mark, result)
 
   formula = mark.formula else return :missing
-  var inputs = List<List<Size>>()
-  for reference in formula.references {
-    inputs.push(look_up(notes, reference, mark.line) catch e { return :unresolved(e.message) })
+  var inputs = List<List<Size>>(), reasons = List<Text>()
+  for done, reference in formula.references {
+    // These make the proof several times quicker.
+    invariant inputs.size == done
+      and every at, group in inputs { is_group_of(notes, formula.references[at], mark.line, group) }
+    invariant (reasons.size > 0) == any group in inputs { group.size == 0 }
+
+    inputs.push(look_up(notes, reference, mark.line) catch e {
+      reasons.push_unique(e.message)
+      []
+    })
   }
 
-  :linked(formula, inputs)
+  if reasons.is_empty() { :linked(formula, inputs) } else { :unresolved(formula, inputs, reasons) }
 }
 
 // `line` is where the formula is.
 fn look_up(notes: Notes, reference: Reference, line: Int) -> List<Size> {
   claim if succeeds {
-    is_group_of(notes, reference, line, result)
+    result.size > 0 and is_group_of(notes, reference, line, result)
   } else {
-    stands_for_nothing(notes, reference, line)
+    is_group_of(notes, reference, line, [])
   }
 
   match reference {

@@ -12,7 +12,7 @@ pub type Outcome =
   | missing(gaps: Set<Size>)           // The marks with a ? that it's waiting for.
   | error(Problem)
 
-pub type Problem = unresolved(Text) | circular | division_by_zero | endless | inherited
+pub type Problem = unresolved(List<Text>) | circular | division_by_zero | endless | inherited
 
 pub spec fn Outcome.rests_on(self, guess: Size) -> Bool {
   self is :known(_, guesses) and guesses.has(guess)

@@ -85,7 +85,7 @@ fn totaled_by_tag(nodes: [Node]) -> Map<Text, Set<Size>> {
         == any earlier in nodes[..done] { counts(earlier, tag, mark) }
     }
 
-    :linked(formula, inputs) = node else continue
+    :linked(formula, inputs) | :unresolved(formula, inputs, _) = node else continue
     spec before = totaled
     for at, reference in formula.references {
       invariant every tag: Text, mark: Size {
@@ -102,9 +102,8 @@ fn totaled_by_tag(nodes: [Node]) -> Map<Text, Set<Size>> {
 }
 
 spec fn counts(node: Node, tag: Str, mark: Size) -> Bool {
-  node is :linked(formula, inputs) and any at in 0..formula.references.size {
-    counts_at(formula.references, inputs, at, tag, mark)
-  }
+  :linked(formula, inputs) | :unresolved(formula, inputs, _) = node else return false
+  any at in 0..formula.references.size { counts_at(formula.references, inputs, at, tag, mark) }
 }
 
 spec fn counts_at(
@@ -124,7 +123,8 @@ spec fn counts_at(
 pub fn mistakes(marks: [Mark], outcomes: [Outcome]) -> List<Mistake> {
   var found = List<Mistake>()
   for at, mark in marks {
-    if outcomes[at] is :error(problem) and explanation(problem) is some(reason) {
+    :error(problem) = outcomes[at] else continue
+    for reason in explanations(problem) {
       found.push(Mistake { line: mark.line, message: "can't work out {mark.label()}: {reason}" })
     }
   }
@@ -132,12 +132,12 @@ pub fn mistakes(marks: [Mark], outcomes: [Outcome]) -> List<Mistake> {
   found
 }
 
-fn explanation(problem: Problem) -> Text? {
+fn explanations(problem: Problem) -> List<Text> {
   match problem {
-    :unresolved(message) => message
-    :circular => "it depends on itself"
-    :division_by_zero => "it divides by zero"
-    :endless => "its digits never end, so say how to round it, as in round(… to 0.01)"
-    :inherited => none
+    :unresolved(reasons) => reasons
+    :circular => ["it depends on itself"]
+    :division_by_zero => ["it divides by zero"]
+    :endless => ["its digits never end, so say how to round it, as in round(… to 0.01)"]
+    :inherited => []
   }
 }
