@@ -98,6 +98,12 @@ test "every guess or missing amount behind a result is named, in the order of th
   expect summary.lines().has("  line 301: {remark} {names}")
 }
 
+test "a pasted control character stays in the notes, but doesn't reach the terminal" {
+  refreshed = refresh("# A\u{1b}[8m\n\{1 #a} \{sum(#a in \"A\u{1b}[8m\")}")
+  expect refreshed.text == "# A\u{1b}[8m\n\{1 #a} \{sum(#a in \"A\u{1b}[8m\") => 1}"
+  expect refreshed.summary == "Changed:\n  line 2: \{sum(#a in \"A\u{fffd}[8m\")} is 1 (new)\n"
+}
+
 const sample = "# Ann é\r\n\\\{ \{a = ~$1,200.5 #t} \{? #u}\n"
   + `## B {c = round(a / 3 to 0.01) - min(-2, 5%) => ~1} {sum(#t in "Ann é" / "B") + sum(#u here)}`
 
