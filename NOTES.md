@@ -35,6 +35,7 @@ ones that the owner is likeliest to want otherwise.
   code fences hide nothing. Above the first heading, `here` is the whole of the notes.
 - Anything after `=>` that doesn't look like a result is refused, and not overwritten.
 - A plain amount shows no result, unless it already has a `=>`.
+- The report shows a control character in a title as `�`. The notes keep it.
 - Gaining or losing a `~` is reported as a change.
 - `error` wins over `?`. A result with no number isn't listed as resting on a guess, but every guess
   is listed.

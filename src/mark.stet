@@ -10,7 +10,7 @@ pub data Mark {
   name: Text?,
   formula: Formula?,  // This is none for an amount that's written as ?.
   tags: List<Text>,   // These are keys (see `syntax.key`), with no repeats.
-  source: Text,       // The formula and tags as they're written, on one line.
+  source: Text,       // The formula and tags as they're written, on one line and safe to print.
   slot: Slot?,        // A plain amount shows no result, so it has none.
 }
 

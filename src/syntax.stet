@@ -1,5 +1,6 @@
 // Reads what's written between a mark's braces. Every failure is a scan.ParseError whose message is
 // meant for the person who wrote the notes.
+import printf
 import scan { Scanner }
 import unicode
 import ./figure { Figure }
@@ -40,7 +41,7 @@ pub fn read_mark(text: Str, offset: Size, line: Int = 1) -> Mark {
   formula: Formula? = if input.eat_token("?") { none } else { read_formula(edit input) }
   var tags = List<Text>()
   while read_tag(edit input) is some(tag) { tags.push_unique(tag) }
-  source = on_one_line(input.text_since(start))
+  source = printf.replace_control_chars(on_one_line(input.text_since(start)))
 
   var slot: Slot? = none
   if input.eat_token("=>") {
