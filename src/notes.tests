@@ -40,6 +40,10 @@ test "the check on the prose sees any change but a result's" {
   expect own_words(`a => 1 {b + 1 #c => 2} \{d => 4\}`) != before
 }
 
+test "the check on the prose isn't blinded by a => in a title" {
+  expect own_words(`{sum(#a in "2025 => 2026") * 2 #b}`) != own_words(`{sum(#a in "2025 => 5}`)
+}
+
 test "a name can't be given twice" {
   expect mistakes_in("\{café = 1}\n\{CAFE\u{301} = 1}")
     == [Mistake { line: 2, message: "CAFE\u{301} is already the name of the mark on line 1" }]
