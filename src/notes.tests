@@ -44,6 +44,17 @@ test "the check on the prose isn't blinded by a => in a title" {
   expect own_words(`{sum(#a in "2025 => 2026") * 2 #b}`) != own_words(`{sum(#a in "2025 => 5}`)
 }
 
+test "the check on the prose sees the loss of any one character of ours" {
+  title = each("A", "=>", "A => B", "= > ? ~5")
+  prose = each("", `"`, "=> 5", `\{"=>\}`)
+  ours = "{prose} \{b = sum(#a in \"{title}\" / \"{title}\") * 2 #c} {prose}"
+  shown = ours.replace("#c}", "#c => 7}")
+  expect own_words(shown) == own_words(ours)
+  for at in 0..ours.size {
+    expect own_words(ours[..at] + ours[at + 1..]) != own_words(shown)
+  }
+}
+
 test "a name can't be given twice" {
   expect mistakes_in("\{café = 1}\n\{CAFE\u{301} = 1}")
     == [Mistake { line: 2, message: "CAFE\u{301} is already the name of the mark on line 1" }]
