@@ -134,7 +134,9 @@ pub fn own_words(text: Str) -> List<u8> {
   for at, byte in text.bytes {
     if byte == '{' and (at == 0 or text[at - 1] != '\\') { mark_start = words.size }
     if byte == '}' and mark_start.take() is some(start) {
-      words.truncate(start + words[start..].cut_bytes("=>").0.trim_end().size)
+      // A => inside a title's quotes isn't the result's.
+      after_titles = start + (words[start..].find_last('"') else 0)
+      words.truncate(after_titles + words[after_titles..].cut_bytes("=>").0.trim_end().size)
     }
 
     words.push(byte)
