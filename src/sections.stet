@@ -10,6 +10,11 @@ pub data Span { first: Int, end: Int }
 
 pub const whole = Span { first: 1, end: Int.max_value() }
 
+// The claims on totals use `whole` too, so they wouldn't notice if it left a line out.
+claim every line: Size {
+  if line >= 1 { whole.first <= line < whole.end }
+}
+
 // A section lasts until the next heading that's no deeper, so it includes its subsections.
 type Section { key: Text, span: Span, level: Int, parent: Size? }
 
