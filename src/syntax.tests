@@ -147,6 +147,14 @@ test "words after => are refused, since they would be overwritten" {
     == "only the result goes after =>, so put tags before it and words outside"
 }
 
+test "a word is refused on either side of any result, however it's joined on" {
+  result = each("5", "~-1,200.50", "?", "error")
+  (gap, word) = (each("", " ", "\n", ", "), each("x", "dollars", "é", "(est.)", "!", "#b", "$"))
+  shown = each("{result}{gap}{word}", "{word}{gap}{result}")
+  expect complaint("a => {shown}")
+    == "only the result goes after =>, so put tags before it and words outside"
+}
+
 test "a mark with a slip in it is refused" {
   expect complaint("wages 500")
     == "expected an operator, a #tag or the closing }, but found \"500\""
