@@ -22,6 +22,18 @@ test "the notes are refreshed in place, once" with scenarios {
   })
 }
 
+const example: [u8] = embed "../example/taxes.md"
+
+// `stet test --thorough` damages this file too, so it has every part of the format.
+test "a household's notes are refreshed" with scenarios {
+  start = (example.utf8() else panic("the example is text")) + "#\u{a0}Café #\r### Tips\r\n"
+  mark = `\{ {~£7.5 #t} {round_up(min(-1,000, sum(#t in "café" / "Tips")) / 3 to 50)`
+  with_notes(start + mark + "}", () => {
+    expect run_command("notes").exit_code == 0
+    expect read_file("notes") == start + mark + " => ~-350}"
+  })
+}
+
 test "a dry run only reports" with scenarios {
   with_notes(stale, () => {
     expect run_command("--dry-run notes")
