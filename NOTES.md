@@ -9,6 +9,14 @@ ones that the owner is likeliest to want otherwise.
 - **Is a total of nothing zero?** We say no. It's an error, since the tag may be misspelled.
 - **Does a guess count if it made no difference,** as in `min(5, ~900)` or `0 * ~900`? We say yes.
   The same goes for a missing amount.
+- **Should headings follow all of Markdown?** We say no. An underlined title isn't a heading, nor is
+  `#Bob` with no space, so what's under one counts in the section above. And a `# comment` in a code
+  fence is a heading, so it ends a section. Either can change a section's total with no warning.
+- **Is any number after `=>` ours to replace?** We say yes. So `{wages => 52,300}`, typed for `=`,
+  becomes `error`, and `{bonus = ? => 500}` becomes `?`. The number is then only in that run's report.
+  The alternative is to keep it, and risk an old result that looks current.
+- **Is `bonus / 0` an error while the bonus is missing?** We say not yet. A formula's arithmetic isn't
+  tried while it waits, so it's `?` until the bonus is known.
 
 ## Rules that must always hold
 1. Our own words are never changed or lost. Only the result at the end of a mark is rewritten.
@@ -31,18 +39,17 @@ ones that the owner is likeliest to want otherwise.
   `min(a,100,200)`. `max(0,a)` is fine.
 - A mark may wrap over lines. It belongs to the line and the section where it begins.
 - Tags may have `-` and may begin with a digit, as `#w-2` and `#1099` do.
-- A heading's title stops at its first `{`. Underlined headings aren't headings, and backticks and
-  code fences hide nothing. Above the first heading, `here` is the whole of the notes.
+- A heading's title stops at its first `{`. Above the first heading, `here` is the whole of the notes.
+- Backticks and code fences hide no marks.
 - Anything after `=>` that doesn't look like a result is refused, and not overwritten.
 - A plain amount shows no result, unless it already has a `=>`.
 - The report shows a control character in a title as `�`. The notes keep it.
 - Gaining or losing a `~` is reported as a change.
 - `error` wins over `?`. A result with no number isn't listed as resting on a guess, but every guess
   is listed.
-- A formula's arithmetic isn't tried while it waits for a missing amount. So `bonus / 0` is `?` until
-  the bonus is known, and only then an error.
 - A formula that has an unknown name or section, or a total of nothing, isn't worked out at all. Each
   of those is printed, but a circle or a division by zero in it is only found once they're mended.
 - The notes have to be UTF-8. Line endings and a byte-order mark are kept. A line ends with LF,
   CR LF or a CR alone, as in Markdown.
+- Saving replaces the file, so another hard link to it keeps the old notes. A symbolic link is followed.
 - A formula may nest 500 deep, so that it can't overflow the stack. There's no other limit.

@@ -58,8 +58,9 @@ a no-break space is a space like any other, and invisible characters make no dif
 
 A result is a number, or `~` and a number if it rests on a guess, or `?` if it needs a missing
 amount. It's `error` if it or anything it needs has an unknown name, a total of nothing, a circle of
-formulas, a division by zero, or digits that never end and aren't rounded. If a mark can't be read
-at all, or a name is given twice, the file is left alone. Each mistake is printed with its line.
+formulas, a division by zero, or digits that never end and aren't rounded. Those last two are only
+found once the formula has all of its amounts. If a mark can't be read at all, or a name is given
+twice, the file is left alone. Each mistake that's found is printed with its line.
 
 The report also lists any tagged amount that no total of that tag counts, in case of a typo.
 
@@ -86,7 +87,8 @@ couldn't be printed.
 These parts are proved too:
 - A number that's accepted, such as `1,200.50` or `7.65%`, is read as the value that it spells.
 - A line that's examined is a heading exactly when it has up to three spaces, one to six `#`, and
-  then whitespace or nothing. Its level is the number of `#`.
+  then whitespace or nothing. Its level is the number of `#`. Making its odd spaces plain and dropping
+  its invisible characters, which comes first, is only tested.
 - A list of the guesses or missing amounts behind a result leaves none out, and the record of which
   amounts are totaled has just those that some total counts. Putting these in the report is only tested.
 - The notes are only written by the library's whole-file update, and not if a mark can't be read.
@@ -102,9 +104,11 @@ The proofs are about runs that finish, and rely on the libraries' own claims.
 
 **Only tested:**
 - Reading the notes: finding the marks and the starts of lines, and which line each is on; a mark's
-  name, tags, `~` and the place for its result; the order of a formula's operations; a heading's
-  title; which spellings count as the same name; and which numbers are refused.
-- Where a result's commas go, and how many zeros it ends with.
+  name, tags, `~` and the place for its result; where each number begins and ends; which operation
+  or rounding each sign or word means, and their order; a heading's title; which spellings count as
+  the same name; and which numbers and formulas are refused.
+- Where a result's commas and minus sign go, and how many zeros it ends with.
+- That `--dry-run` chooses the code for a dry run.
 - That a second run changes nothing.
 - The report, the messages about mistakes and the exit codes.
 
