@@ -120,7 +120,6 @@ proof fn enough_places(top: Int, bottom: Int, units: Int, places: Int, bits: Int
     spec factor = if bottom % 2 == 0 { 2 } else { 5 }
     spec rest = bottom / factor
     spec new_top = top * (10 / factor)
-    prove bits > 0 and bottom == factor * rest
     enough_places(new_top, rest, units, places - 1, bits - 1)
   } else if places > 0 {
     prove units % 10 == 0 by { last_digit_is_zero(units, bottom) }

@@ -197,8 +197,9 @@ proof fn same_answers(operator: Operator, a: Ratio, b: Ratio, c: Ratio, d: Ratio
     :minus => ratio.same_sums(a, b.negated(), c, d.negated())
     :times => ratio.same_products(a, b, c, d)
     :divided_by => {
-      // Dividing is multiplying by the inverse.
       ratio.same_inverses(b, d)
+
+      // Dividing is multiplying by the inverse.
       if b.top != 0 { ratio.same_products(a, b.inverse(), c, d.inverse()) }
     }
     :min | :max => ratio.same_order(a, b, c, d)

@@ -75,7 +75,7 @@ pub proof fn same_rounding(whole: Int, a: Ratio, b: Ratio, rounding: Round) {
   // Rounding asks only how the error compares with zero, with half a unit and with a whole one.
   spec ours = whole * a.bottom - a.top
   spec theirs = whole * b.bottom - b.top
-  same_signs(a.top, a.bottom, b.top, b.bottom)
+  same_signs(a.top, a.bottom, b.top, b.bottom)  // It also asks which way is away from zero.
   same_signs(ours, a.bottom, theirs, b.bottom)
   same_signs(ours - a.bottom, a.bottom, theirs - b.bottom, b.bottom)
   same_signs(ours + a.bottom, a.bottom, theirs + b.bottom, b.bottom)
