@@ -67,6 +67,47 @@ test "notes with a mark that can't be read are left alone" with scenarios {
   })
 }
 
+// Expects these mistakes, each after its line number, and nothing else to be printed or saved.
+fn expect_refusal(text: Str, mistakes: [Str]) {
+  with_notes(text, () => {
+    expect run_command(each("notes", "--dry-run notes")) == CommandResult {
+      exit_code: 1,
+      stderr: mistakes.map(mistake => "notes:{mistake}\n").join("")
+        + "sums: nothing was refreshed, so the results may be out of date\n",
+    }
+
+    expect read_file("notes") == text
+  })
+}
+
+test "an amount that's typed with => for = is kept" with scenarios {
+  expect_refusal("Ann made \{wages => 52,300}.\nThe tax is \{tax = wages * 10%}.\n", [
+    `1: nothing is named wages, so write {wages = 52,300} if that's its amount, or correct the name`,
+  ])
+}
+
+test "a number that's typed after a missing amount is kept" with scenarios {
+  expect_refusal("Her bonus was \{bonus = ? => ~500}, so we owe \{bonus * 22%}.\n", [
+    "1: bonus is missing but shows ~500, so put that number in place of the ?, or delete it",
+  ])
+}
+
+test "every other result is replaced" with scenarios {
+  text = "\{tax = typo => 50} and \{typo * 2 => 50}.\n\{net => 7}, since \{Net = 9}.\n"
+  with_notes(text + "\{bonus = ? => ?}\n", () => {
+    expect run_command("notes") == CommandResult {
+      exit_code: 1,
+      stdout: "Changed:\n  line 1: tax is error (was 50)\n  line 1: \{typo * 2} is error (was 50)\n"
+        + "  line 2: \{net} is 9 (was 7)\n\nMissing amounts:\n  line 3: bonus\n",
+      stderr: "notes:1: can't work out tax: nothing is named typo\n"
+        + "notes:1: can't work out \{typo * 2}: nothing is named typo\n",
+    }
+
+    expect read_file("notes")
+      == text.replace("50", "error").replace("7", "9") + "\{bonus = ? => ?}\n"
+  })
+}
+
 test "every mistake is printed, and gives the same exit code in a dry run" with scenarios {
   with_notes("\{a}\n\{1 / 0}", () => {
     run = run_command(each("notes", "-n notes"))
