@@ -448,6 +448,28 @@ fn compare_with_model(entries: [Entry]) { compare_as_typed(entries, text => text
 
 // `typed` may write the notes in another way, as long as they look the same.
 fn compare_as_typed(entries: [Entry], typed: fn(Str) -> Text) {
+  // A number after a missing amount is refused. The rest is compared once it has been deleted.
+  var mended = copy entries, lines = List<Int>()
+  for at, entry in entries {
+    if entry.term is none and entry.old_result is some(shown) and shown != "?" {
+      mended[at].old_result = none
+      lines.push(line_of(entries, at))
+    }
+  }
+
+  if not lines.is_empty() {
+    expect refused_lines(typed(write_notes(entries, at => entries[at].old_result))) == lines
+  }
+
+  compare_runs(mended, typed)
+}
+
+fn refused_lines(text: Str) -> List<Int> {
+  _ = refresh.refresh(text) catch e { return e.mistakes.map(mistake => mistake.line) }
+  []
+}
+
+fn compare_runs(entries: [Entry], typed: fn(Str) -> Text) {
   results = List.filled_by(entries.size, at => expected_result(entries, at))
   expected = typed(write_notes(entries, at => results[at]))
   warnings = expected_warnings(entries, results)

@@ -34,6 +34,11 @@ const braces = ascii_set("\{}")
 pub fn read(text: Str) -> Notes fails Unreadable {
   claim if succeeds { result.text == text }
 
+  // A run overwrites what follows each =>, so no amount may be there and nowhere else.
+  claim if succeeds {
+    every mark in result.marks { not is_only_record_of_amount(mark, result.marks) }
+  }
+
   var notes = Notes { text }, headings = List<Heading>(), mistakes = List<Mistake>()
   lf_text = with_lf_endings(text)
   lines = LineIndex.new(lf_text)
@@ -72,6 +77,21 @@ pub fn read(text: Str) -> Notes fails Unreadable {
   if not mistakes.is_empty() { fail Unreadable { mistakes } }
   notes.outline = Outline(headings)
   notes
+}
+
+// Whether the mark has digits after its =>, for a missing amount or for a lone name that no mark
+// has.
+spec fn is_only_record_of_amount(mark: Mark, marks: [Mark]) -> Bool {
+  slot = mark.slot else return false
+  if not slot.shown.bytes.any(byte => byte.is_digit()) { return false }
+  formula = mark.formula else return true
+  mark.name is none
+    and formula.expression is :reference(at)
+    and formula.references.get(at) is some(:name(name))
+    and not (formula.has_guess or mark.source.has('('))
+    and not any other in marks {
+      other.name is some(own) and syntax.key(own) == syntax.key(name)
+    }
 }
 
 // As in Markdown, a line ends with LF, CR LF or a CR alone. Every byte keeps its position.
