@@ -12,9 +12,9 @@ ones that the owner is likeliest to want otherwise.
 - **Should headings follow all of Markdown?** We say no. An underlined title isn't a heading, nor is
   `#Bob` with no space, so what's under one counts in the section above. And a `# comment` in a code
   fence is a heading, so it ends a section. Either can change a section's total with no warning.
-- **Is any number after `=>` ours to replace?** We say yes. So `{wages => 52,300}`, typed for `=`,
-  becomes `error`, and `{bonus = ? => 500}` becomes `?`. The number is then only in that run's report.
-  The alternative is to keep it, and risk an old result that looks current.
+- **Is `{bonus => 500}` an amount that we typed, if another mark says `{bonus = ?}`?** We say no, since
+  something has that name. It looks just like the result from before the bonus was changed to `?`, so
+  it becomes `?`, and the 500 is then only in that run's report. The alternative is to refuse it too.
 - **Is `bonus / 0` an error while the bonus is missing?** We say not yet. A formula's arithmetic isn't
   tried while it waits, so it's `?` until the bonus is known.
 
@@ -28,6 +28,8 @@ ones that the owner is likeliest to want otherwise.
    nothing.
 6. A total counts everything with its tag in its section once, and nothing else.
 7. A crash or a full disk leaves the old notes or the new ones, and a dry run writes nothing.
+8. A number that we typed after `=>`, for an amount that the notes don't otherwise have, is never
+   wiped out.
 
 ## Other rules that a user would notice
 - A result shows every digit that it has, with commas between thousands. A whole number has no

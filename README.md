@@ -59,14 +59,26 @@ a no-break space is a space like any other, and invisible characters make no dif
 A result is a number, or `~` and a number if it rests on a guess, or `?` if it needs a missing
 amount. It's `error` if it or anything it needs has an unknown name, a total of nothing, a circle of
 formulas, a division by zero, or digits that never end and aren't rounded. Those last two are only
-found once the formula has all of its amounts. If a mark can't be read at all, or a name is given
-twice, the file is left alone. Each mistake that's found is printed with its line.
+found once the formula has all of its amounts. Each mistake that's found is printed with its line.
 
 The report also lists any tagged amount that no total of that tag counts, in case of a typo.
 
 The exit code is 0 if all is well, even with guesses and missing amounts. It's 1 for a mistake in
 the notes, 2 for a wrong command line or a file that can't be read or saved, and 3 if the report
 couldn't be printed.
+
+## When the notes are refused
+
+The file is left alone, there's no report, each mistake is printed with its line and the exit code
+is 1, in a dry run too, if the notes have:
+- A mark that can't be read at all, or a name that's given twice.
+- A mark such as `{wages => 52,300}`, with or without tags, when nothing is named wages. Write
+  `{wages = 52,300}`. This is only looked for once every mark can be read.
+- A number after a missing amount, as in `{bonus = ? => 500}`. Put it in place of the `?`, or delete it.
+
+Any other number after `=>` is taken for an old result, and replaced. So `{tax = typo => 50}`,
+`{typo * 2 => 50}` and `{~typo => 50}` become `error`, and `{bonus => 500}` becomes `?` if another
+mark says `{bonus = ?}`.
 
 ## How sure it is
 
@@ -91,7 +103,9 @@ These parts are proved too:
   its invisible characters, which comes first, is only tested.
 - A list of the guesses or missing amounts behind a result leaves none out, and the record of which
   amounts are totaled has just those that some total counts. Putting these in the report is only tested.
-- The notes are only written by the library's whole-file update, and not if a mark can't be read.
+- Notes are refused if a mark that was read has a number after its `=>`, and is a missing amount or
+  just a name that nothing has. That other notes aren't refused is only tested.
+- The notes are only written by the library's whole-file update, and not if they're refused.
   The code for a dry run writes no file.
 
 The proofs are about runs that finish, and rely on the libraries' own claims.

@@ -25,3 +25,19 @@ pub fn Mark.label(self) -> Text { @name else "\{{@source}}" }
 pub fn Mark.definition(self) -> Text {
   if @name is some(name) { "{name} = {@source}" } else { @label() }
 }
+
+// What follows the mark's =>, if that's a number.
+pub fn Mark.shown_number(self) -> Text? {
+  slot = try @slot
+  if slot.shown is "" | "?" | "error" { none } else { slot.shown }
+}
+
+// The name that's the whole of a mark such as {net} or {net #tag}.
+pub fn Mark.quoted_name(self) -> Text? {
+  formula = try @formula
+  :reference(at) = formula.expression else return none
+  :name(name) = formula.references[at] else return none
+
+  // The expression doesn't show a ~ or parentheses.
+  if @name is none and not formula.has_guess and not @source.has('(') { name } else { none }
+}

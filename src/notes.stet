@@ -1,5 +1,5 @@
 // Finds the marks in the notes, and writes new results into them.
-import scan { LineIndex }
+import scan { LineIndex, Scanner }
 import ./mark { Mark }
 import ./sections { Heading, Outline }
 import ./syntax
@@ -25,6 +25,7 @@ pub type Notes {
 pub data Mistake { line: Int, message: Text }
 
 // If a mark can't be read, there's no telling which totals it belongs to. So no result is safe.
+// The notes are refused in the same way if refreshing them could lose an amount.
 pub data Unreadable { mistakes: List<Mistake> }
 
 const braces = ascii_set("\{}")
@@ -36,14 +37,20 @@ pub fn read(text: Str) -> Notes fails Unreadable {
 
   // A run overwrites what follows each =>, so no amount may be there and nowhere else.
   claim if succeeds {
-    every mark in result.marks { not is_only_record_of_amount(mark, result.marks) }
+    every mark in result.marks {
+      not is_gap_with_digits(mark) and not is_unknown_name_with_digits(mark, result.marks)
+    }
   }
 
   var notes = Notes { text }, headings = List<Heading>(), mistakes = List<Mistake>()
   lf_text = with_lf_endings(text)
   lines = LineIndex.new(lf_text)
-  var input = scan.new(text)
+  var input = scan.new(text), has_unread_mark = false
   while not input.is_at_end() {
+    invariant if mistakes.is_empty() {
+      not has_unread_mark and every mark in notes.marks { not is_gap_with_digits(mark) }
+    }
+
     start = input.offset()
     if start == 0 or lf_text[start - 1] == '\n' {
       seen = syntax.as_seen(lf_text[start..].cut('\n').0)
@@ -53,39 +60,81 @@ pub fn read(text: Str) -> Notes fails Unreadable {
     }
 
     if input.eat(`\{`) or input.eat(`\}`) { continue }
-    if input.eat("}") {
-      mistakes.push(Mistake { line: lines.line_at(start), message: stray_brace })
-    } else if input.eat("\{") {
-      line = lines.line_at(start)
-      inside = input.eat_until_one_of(braces)
-      if not input.eat("}") {
-        mistakes.push(Mistake { line, message: unclosed_brace })
-        continue
-      }
-
-      notes.add(syntax.read_mark(inside, start + 1, line)) catch e {
-        mistakes.push(match e {
-          scan.ParseError(error) => Mistake { line, message: error.message }
-          Mistake(mistake) => mistake
-        })
-      }
-    } else {
+    if input.peek_byte() is not some('{' | '}') {
       _ = input.next()
+      continue
     }
+
+    mark = read_braces(edit input, lines.line_at(start)) catch mistake {
+      mistakes.push(mistake)
+      has_unread_mark = true
+      continue
+    }
+
+    if number_after_gap(mark) is some(mistake) { mistakes.push(mistake) }
+    notes.add(mark) catch mistake { mistakes.push(mistake) }
   }
 
-  if not mistakes.is_empty() { fail Unreadable { mistakes } }
+  // A mark that can't be read may have any name.
+  if not has_unread_mark {
+    mistakes.append(notes.marks.filter_map(mark => notes.arrow_for_equals(mark)))
+  }
+
+  if not mistakes.is_empty() {
+    fail Unreadable { mistakes: mistakes.sorted_by(it => it.line) }
+  }
+
   notes.outline = Outline(headings)
   notes
 }
 
-// Whether the mark has digits after its =>, for a missing amount or for a lone name that no mark
-// has.
-spec fn is_only_record_of_amount(mark: Mark, marks: [Mark]) -> Bool {
-  slot = mark.slot else return false
-  if not slot.shown.bytes.any(byte => byte.is_digit()) { return false }
-  formula = mark.formula else return true
-  mark.name is none
+// Reads the mark that begins at the next brace, which is on this line.
+fn read_braces(edit input: Scanner, line: Int) -> Mark fails Mistake {
+  if not input.eat("\{") {
+    _ = input.next()
+    fail Mistake { line, message: stray_brace }
+  }
+
+  start = input.offset()
+  inside = input.eat_until_one_of(braces)
+  if not input.eat("}") { fail Mistake { line, message: unclosed_brace } }
+  syntax.read_mark(inside, start, line) catch e { fail Mistake { line, message: e.message } }
+}
+
+// The mistake in {bonus = ? => 500}.
+fn number_after_gap(mark: Mark) -> Mistake? {
+  claim if is_gap_with_digits(mark) { result is not none }
+
+  if mark.formula is not none { return none }
+  problem = "{mark.label()} is missing but shows {try mark.shown_number()}"
+  advice = "put that number in place of the ?, or delete it"
+  Mistake { line: mark.line, message: "{problem}, so {advice}" }
+}
+
+// The mistake in {wages => 52,300}, if nothing is named wages.
+fn Notes.arrow_for_equals(self, mark: Mark) -> Mistake? {
+  claim if is_unknown_name_with_digits(mark, @marks) { result is not none }
+
+  name = try mark.quoted_name()
+  number = try mark.shown_number()
+  if @named.has(syntax.key(name)) { return none }
+  tags = if mark.tags.is_empty() { "" } else { " with its tags" }
+  advice = "write \{{name} = {number}}{tags} if that's its amount, or correct the name"
+  Mistake { line: mark.line, message: "nothing is named {name}, so {advice}" }
+}
+
+spec fn has_digits_after_arrow(mark: Mark) -> Bool {
+  mark.slot is some(slot) and any byte in slot.shown.bytes { '0' <= byte <= '9' }
+}
+
+spec fn is_gap_with_digits(mark: Mark) -> Bool {
+  has_digits_after_arrow(mark) and mark.formula is none
+}
+
+spec fn is_unknown_name_with_digits(mark: Mark, marks: [Mark]) -> Bool {
+  has_digits_after_arrow(mark)
+    and mark.name is none
+    and mark.formula is some(formula)
     and formula.expression is :reference(at)
     and formula.references.get(at) is some(:name(name))
     and not (formula.has_guess or mark.source.has('('))
@@ -101,6 +150,8 @@ const stray_brace = `this } closes nothing (for a plain brace, write \})`
 const unclosed_brace = `this { is never closed (for a plain brace, write \{)`
 
 fn Notes.add(edit self, take mark: Mark) {
+  claim if succeeds { identical(@marks, old @marks + [mark]) }
+
   if mark.name is some(name) {
     key = syntax.key(name)
     if @named.get(key) is some(first) {
