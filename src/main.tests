@@ -108,6 +108,43 @@ test "every other result is replaced" with scenarios {
   })
 }
 
+test "an underlined title doesn't put Bob's income in Ann's total" with scenarios {
+  text = "# Ann\n\{100 #income}\nIn all \{ann = sum(#income here)}.\n\nBob\n===\n\{50 #income}\n"
+  expect_refusal(text, [
+    "6: this underline may be meant for a title, so write a # heading, or put a blank line between",
+  ])
+}
+
+test "a pasted statement doesn't end a section" with scenarios {
+  text = "# Giving\n\{100 #gift}, of \{gifts = sum(#gift here)} in all.\n"
+    + "```\n# 1042 Food bank 50.00\n```\nThat check was \{50 #gift}.\n"
+  expect_refusal(text, [
+    "4: this heading is in line 3's fence, so indent the line by four spaces, or close the fence",
+  ])
+}
+
+test "front matter, rules and a fence with no heading leave no doubt" with scenarios {
+  text = "---\nyear: 2026\n---\n# Giving\n--------\n"
+    + "```text\nDate   Payee\n------------\n    # 1042 Food bank \{50 #gift}\n```\n"
+    + "#church took \{100 #gift}\n-----\nIn all \{gifts = sum(#gift here)}.\n\n---\n"
+    + "# Work\n\{7 #gift} \{sum(#gift in \"Work\")}\n"
+  with_notes(text, () => {
+    expect run_command("notes") == CommandResult {
+      stdout: "Changed:\n  line 13: gifts is 150 (new)\n"
+        + "  line 17: \{sum(#gift in \"Work\")} is 7 (new)\n",
+    }
+  })
+}
+
+test "a doubtful heading doesn't matter if no total keeps to a section" with scenarios {
+  text = "Ann\n===\n\{100 #income}\n```\n# 1042\n```\nBob\n---\n"
+    + "\{50 #income}, so \{income = sum(#income)}.\n"
+  with_notes(text, () => {
+    expect run_command("notes")
+      == CommandResult { stdout: "Changed:\n  line 9: income is 150 (new)\n" }
+  })
+}
+
 test "every mistake is printed, and gives the same exit code in a dry run" with scenarios {
   with_notes("\{a}\n\{1 / 0}", () => {
     run = run_command(each("notes", "-n notes"))
