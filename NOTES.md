@@ -9,9 +9,6 @@ ones that the owner is likeliest to want otherwise.
 - **Is a total of nothing zero?** We say no. It's an error, since the tag may be misspelled.
 - **Does a guess count if it made no difference,** as in `min(5, ~900)` or `0 * ~900`? We say yes.
   The same goes for a missing amount.
-- **Should headings follow all of Markdown?** We say no. An underlined title isn't a heading, nor is
-  `#Bob` with no space, so what's under one counts in the section above. And a `# comment` in a code
-  fence is a heading, so it ends a section. Either can change a section's total with no warning.
 - **Is `{bonus => 500}` an amount that we typed, if another mark says `{bonus = ?}`?** We say no, since
   something has that name. It looks just like the result from before the bonus was changed to `?`, so
   it becomes `?`, and the 500 is then only in that run's report. The alternative is to refuse it too.
@@ -30,6 +27,8 @@ ones that the owner is likeliest to want otherwise.
 7. A crash or a full disk leaves the old notes or the new ones, and a dry run writes nothing.
 8. A number that we typed after `=>`, for an amount that the notes don't otherwise have, is never
    wiped out.
+9. An underline or a heading in a fence, as README.md defines them, never changes a section's total
+   without our being told.
 
 ## Other rules that a user would notice
 - A result shows every digit that it has, with commas between thousands. A whole number has no
@@ -42,7 +41,7 @@ ones that the owner is likeliest to want otherwise.
 - A mark may wrap over lines. It belongs to the line and the section where it begins.
 - Tags may have `-` and may begin with a digit, as `#w-2` and `#1099` do.
 - A heading's title stops at its first `{`. Above the first heading, `here` is the whole of the notes.
-- Backticks and code fences hide no marks.
+- Backticks hide no marks.
 - Anything after `=>` that doesn't look like a result is refused, and not overwritten.
 - A plain amount shows no result, unless it already has a `=>`.
 - The report shows a control character in a title as `�`. The notes keep it.

@@ -75,10 +75,29 @@ is 1, in a dry run too, if the notes have:
 - A mark such as `{wages => 52,300}`, with or without tags, when nothing is named wages. Write
   `{wages = 52,300}`. This is only looked for once every mark can be read.
 - A number after a missing amount, as in `{bonus = ? => 500}`. Put it in place of the `?`, or delete it.
+- Any total with `here` or `in`, and also an underline or a heading in a fence, as below.
 
 Any other number after `=>` is taken for an old result, and replaced. So `{tax = typo => 50}`,
 `{typo * 2 => 50}` and `{~typo => 50}` become `error`, and `{bonus => 500}` becomes `?` if another
 mark says `{bonus = ?}`.
+
+**An underline** may be meant for a title or for the top of a table. It's a line of three or more `=`,
+or three or more `-`, with nothing else but blanks at its ends. It's outside a fence, and straight under
+a line that has a letter or digit, isn't a heading and holds no part of a mark. Write a `#` heading, or
+put a blank line between. If the first line of the notes is `---`, the next `---` closes front matter,
+and is no underline. Neither of those two may be indented.
+
+**A heading in a fence** may just be pasted text. A fence runs from a line that begins with three
+backticks, after at most three spaces, to the next such line or the end. Indent the heading's line by
+four spaces, or close the fence above it. Marks in a fence still count.
+
+Odd spaces and invisible characters make no difference to these lines, as in a heading. The rules have
+limits, and these still give no warning:
+- `#Bob` is no heading, since people write tags that way. Nor is a title that's underlined with just
+  one or two signs, or has a mark in it, or is straight above the `---` that closes front matter.
+  What's below one of those counts in the section above.
+- `~~~` makes no fence, and fences don't nest. So `# 1042` is a heading between two `~~~`, or in a fence
+  that's inside a longer one. It's also one in front matter.
 
 ## How sure it is
 
@@ -121,6 +140,7 @@ The proofs are about runs that finish, and rely on the libraries' own claims.
   name, tags, `~` and the place for its result; where each number begins and ends; which operation
   or rounding each sign or word means, and their order; a heading's title; which spellings count as
   the same name; and which numbers and formulas are refused.
+- Finding underlines and headings in fences, and refusing the notes for them.
 - Where a result's commas and minus sign go, and how many zeros it ends with.
 - That `--dry-run` chooses the code for a dry run.
 - That a second run changes nothing.

@@ -41,3 +41,9 @@ pub fn Mark.quoted_name(self) -> Text? {
   // The expression doesn't show a ~ or parentheses.
   if @name is none and not formula.has_guess and not @source.has('(') { name } else { none }
 }
+
+// Whether its formula has a total with `here` or `in`.
+pub fn Mark.has_section_total(self) -> Bool {
+  formula = @formula else return false
+  formula.references.any(reference => reference is :total(_, :here | :section(_)))
+}

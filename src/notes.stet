@@ -1,7 +1,8 @@
 // Finds the marks in the notes, and writes new results into them.
 import scan { LineIndex, Scanner }
+import ./doubtful_headings
 import ./mark { Mark }
-import ./sections { Heading, Outline }
+import ./sections { Heading, Outline, Span }
 import ./syntax
 
 pub type Notes {
@@ -25,7 +26,8 @@ pub type Notes {
 pub data Mistake { line: Int, message: Text }
 
 // If a mark can't be read, there's no telling which totals it belongs to. So no result is safe.
-// The notes are refused in the same way if refreshing them could lose an amount.
+// The notes are refused in the same way if refreshing them could lose an amount, or if a total
+// needs their sections and those are in doubt.
 pub data Unreadable { mistakes: List<Mistake> }
 
 const braces = ascii_set("\{}")
@@ -45,7 +47,8 @@ pub fn read(text: Str) -> Notes fails Unreadable {
   var notes = Notes { text }, headings = List<Heading>(), mistakes = List<Mistake>()
   lf_text = with_lf_endings(text)
   lines = LineIndex.new(lf_text)
-  var input = scan.new(text), has_unread_mark = false
+  var input = scan.new(text), mark_spans = List<Span>()
+  var has_unread_mark = false, has_section_total = false
   while not input.is_at_end() {
     invariant if mistakes.is_empty() {
       not has_unread_mark and every mark in notes.marks { not is_gap_with_digits(mark) }
@@ -65,12 +68,16 @@ pub fn read(text: Str) -> Notes fails Unreadable {
       continue
     }
 
-    mark = read_braces(edit input, lines.line_at(start)) catch mistake {
+    line = lines.line_at(start)
+    found: Mark? = read_braces(edit input, line) catch mistake {
       mistakes.push(mistake)
       has_unread_mark = true
-      continue
+      none
     }
 
+    mark_spans.push(Span { first: line, end: lines.line_at(input.offset() - 1) + 1 })
+    mark = found else continue
+    if mark.has_section_total() { has_section_total = true }
     if number_after_gap(mark) is some(mistake) { mistakes.push(mistake) }
     notes.add(mark) catch mistake { mistakes.push(mistake) }
   }
@@ -78,6 +85,10 @@ pub fn read(text: Str) -> Notes fails Unreadable {
   // A mark that can't be read may have any name.
   if not has_unread_mark {
     mistakes.append(notes.marks.filter_map(mark => notes.arrow_for_equals(mark)))
+  }
+
+  if has_section_total {
+    mistakes.append(doubtful_headings.find(lf_text, headings, mark_spans))
   }
 
   if not mistakes.is_empty() {
