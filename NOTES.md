@@ -1,19 +1,9 @@
 # Notes
 
 ## Open questions about the spec
-SPEC.md is a brief, so the way that marks are written is ours (see README.md). These choices are the
-ones that the owner is likeliest to want otherwise.
-- **Are the notes one file?** We say yes. Names and totals don't reach into other files.
-- **What if a division never ends, as 100 / 3 doesn't?** It stays exact inside its formula. If the
-  formula's result has no last digit, that's an error which asks for `round`.
-- **Is a total of nothing zero?** We say no. It's an error, since the tag may be misspelled.
-- **Does a guess count if it made no difference,** as in `min(5, ~900)` or `0 * ~900`? We say yes.
-  The same goes for a missing amount.
 - **Is `{bonus => 500}` an amount that we typed, if another mark says `{bonus = ?}`?** We say no, since
   something has that name. It looks just like the result from before the bonus was changed to `?`, so
   it becomes `?`, and the 500 is then only in that run's report. The alternative is to refuse it too.
-- **Is `bonus / 0` an error while the bonus is missing?** We say not yet. A formula's arithmetic isn't
-  tried while it waits, so it's `?` until the bonus is known.
 
 ## Rules that must always hold
 1. Our own words are never changed or lost. Only the result at the end of a mark is rewritten.
@@ -31,6 +21,10 @@ ones that the owner is likeliest to want otherwise.
    without our being told.
 
 ## Other rules that a user would notice
+- The notes are one file. Names and totals don't reach into other files.
+- A division that never ends, such as 100 / 3, stays exact inside its formula. Only the formula's
+  result has to have a last digit.
+- A guess or a missing amount counts even where it made no difference, as in `min(5, ~900)`.
 - A result shows every digit that it has, with commas between thousands. A whole number has no
   decimals, and any other has at least two. Amounts are never reformatted.
 - `$`, `£` or `€` may come before a number, and mean nothing: currencies aren't told apart, and
