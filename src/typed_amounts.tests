@@ -149,3 +149,13 @@ test "however an amount is typed, it's still in the notes" (amounts: List<(Typin
 
   for mark in marks { expect saved.contains(mark) }
 }
+
+test "a mark that has lost a brace may have the name" {
+  broken = each(`wages = 5}`, `{wages = 5`, `{wages = é`)
+  _ = refresh.refresh("\{wages => 7}\n{broken}") catch e {
+    expect e.mistakes.map(mistake => mistake.line) == [2]
+    return
+  }
+
+  panic("the notes weren't refused")
+}

@@ -23,3 +23,13 @@ cp notes.md first.md
 "$PROGRAM" notes.md > report
 cmp first.md notes.md
 [ "$(head -n 1 report)" = 'No result changed.' ]
+
+# One of each slip, at the very end, is enough to refuse them.
+printf '{wages => 5} {bonus = ? => 5}\nBob\n===\n```\n# 1042\n' >> notes.md
+cp notes.md first.md
+code=0
+"$PROGRAM" notes.md > report 2> mistakes || code=$?
+[ "$code" = 1 ]
+[ ! -s report ]
+cmp first.md notes.md
+[ "$(grep '^notes.md:' mistakes | cut -d : -f 2 | tr '\n' ' ')" = '202003 202003 202005 202007 ' ]
