@@ -197,6 +197,7 @@ proof fn same_answers(operator: Operator, a: Ratio, b: Ratio, c: Ratio, d: Ratio
     :minus => ratio.same_sums(a, b.negated(), c, d.negated())
     :times => ratio.same_products(a, b, c, d)
     :divided_by => {
+      // Equal divisors have equal inverses.
       ratio.same_inverses(b, d)
 
       // Dividing is multiplying by the inverse.
