@@ -1,9 +1,7 @@
 # Notes
 
 ## Open questions about the spec
-- **Is `{bonus => 500}` an amount that we typed, if another mark says `{bonus = ?}`?** We say no, since
-  something has that name. It looks just like the result from before the bonus was changed to `?`, so
-  it becomes `?`, and the 500 is then only in that run's report. The alternative is to refuse it too.
+None.
 
 ## Rules that must always hold
 1. Our own words are never changed or lost. Only the result at the end of a mark is rewritten.
@@ -19,6 +17,9 @@
    wiped out.
 9. An underline or a heading in a fence, as README.md defines them, never changes a section's total
    without our being told.
+10. While the real figures lie within their ranges, no result comes out beyond the bounds shown.
+11. `--weigh` gives just the figures that a run would, and never writes.
+12. A range changes no result in the notes, and notes without one do no work for bounds.
 
 ## Other rules that a user would notice
 - The notes are one file. Names and totals don't reach into other files.
@@ -42,6 +43,14 @@
 - Gaining or losing a `~` is reported as a change.
 - `error` wins over `?`. A result with no number isn't listed as resting on a guess, but every guess
   is listed.
+- `from` and `to` may have capitals, and a range's ends may have a currency sign. A range that's
+  unfinished, has a `~`, or comes after the tags or the `=>` is refused, with the word `range`.
+- If a result has both a guess with no range and a divisor that may be zero, its line says nothing of
+  bounds, and not `with no bounds`.
+- A bound that's rounded to four places drops its last zeros as a result does, so 0.3400 is `0.34`.
+- Bounds don't promise a number: a real figure within its range may still give digits that never end.
+  At an end of the range, `--weigh` counts that as breaking the result.
+- `--weigh` matches its name as a formula would. If the notes are refused, it doesn't look for the name.
 - A formula that has an unknown name or section, or a total of nothing, isn't worked out at all. Each
   of those is printed, but a circle or a division by zero in it is only found once they're mended.
 - The notes have to be UTF-8. Line endings and a byte-order mark are kept. A line ends with LF,
