@@ -39,6 +39,7 @@ When you know the real figure, take out its `~` and run it again.
 | `{wages = 52,300 #income #ann}` | An amount with tags |
 | `{45 #charity}` | An amount that needs no name |
 | `{tips = ~900}` | A guess. A `~` can go inside a formula too, as in `{tax = wages * ~20%}`. |
+| `{tips = ~900 from 800 to 1,200 #income}` | A guess with a range. Its ends are firm numbers, and may be negative or rates. |
 | `{bonus = ?}` | An amount that you don't have yet |
 | `{net = (wages + tips) / 2 - 100}` | A formula. It may come before what it needs, and have tags at its end. |
 | `{net}` | A value that you want to quote |
@@ -72,6 +73,8 @@ couldn't be printed.
 The file is left alone, there's no report, each mistake is printed with its line and the exit code
 is 1, in a dry run too, if the notes have:
 - A mark that can't be read at all, or a name that's given twice.
+- A range that doesn't hold its guess, has its higher end first, or follows anything but a guess
+  that's a plain amount. The guess may equal either end.
 - A mark such as `{wages => 52,300}`, with or without tags, when nothing is named wages. Write
   `{wages = 52,300}`. This is only looked for once every mark can be read.
 - A number after a missing amount, as in `{bonus = ? => 500}`. Put it in place of the `?`, or delete it.

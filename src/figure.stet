@@ -14,6 +14,10 @@ pub spec fn Figure.ratio(self) -> Ratio { Ratio { top: @units.value(), bottom: @
 
 pub fn Figure.one() -> Figure { Figure { units: Integer.from_int(1), places: 0 } }
 
+pub fn Figure.negated(self) -> Figure { Figure { units: @units.neg(), places: @places } }
+
+pub fn Figure.is_below(self, other: Figure) -> Bool { @fraction().is_below(other.fraction()) }
+
 fn power_of_ten(exponent: Size) -> Integer {
   claim result.value() == big.power(10, exponent) and result.value() > 0
 

@@ -36,6 +36,16 @@ pub data DivisionByZero {}
 // Whether this is just a number, so that there's nothing to work out.
 pub fn Expression.is_literal(self) -> Bool { self is :number(_) | :negated(:number(_)) }
 
+// The number in a guess that's a plain amount, such as ~900 or -~5%.
+pub fn Formula.guessed_amount(self) -> Figure? {
+  if not @has_guess { return none }
+  match @expression {
+    :number(figure) => figure
+    :negated(:number(figure)) => figure.negated()
+    else => none
+  }
+}
+
 // The number that an expression stands for, or none if it divides by zero. `numbers` has the number
 // of each of the formula's references.
 pub spec fn Expression.meaning(self, numbers: [Ratio]) -> Ratio? {

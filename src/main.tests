@@ -92,6 +92,19 @@ test "a number that's typed after a missing amount is kept" with scenarios {
   ])
 }
 
+test "a range after a firm amount is refused" with scenarios {
+  expect_refusal("Her tips came to \{tips = 950 from 800 to 1,200}, so \{tips * 2}.\n", [
+    `1: expected an operator, a #tag or the closing }, but found "from" `
+      + "(a range only follows a guessed amount, as in ~900 from 800 to 1,200 #tag)",
+  ])
+}
+
+test "a guess outside its range is refused" with scenarios {
+  expect_refusal("\{tips = ~1,300 from 800 to 1,200}\n", [
+    "1: the guess is outside this range, so change one or the other",
+  ])
+}
+
 test "every other result is replaced" with scenarios {
   text = "\{tax = typo => 50} and \{typo * 2 => 50}.\n\{net => 7}, since \{Net = 9}.\n"
   with_notes(text + "\{bonus = ? => ?}\n", () => {

@@ -2,17 +2,25 @@
 //
 //     {name = formula #tag #tag => result}
 //
-// Everything but the formula may be left out.
+// Everything but the formula may be left out. A guessed amount may have a range before its tags:
+//
+//     {name = ~900 from 800 to 1,200 #tag}
+import ./figure { Figure }
 import ./formula { Formula }
 
 pub data Mark {
   line: Int,
   name: Text?,
   formula: Formula?,  // This is none for an amount that's written as ?.
+  range: Range?,      // Only a guess that's a plain amount can have one.
   tags: List<Text>,   // These are keys (see `syntax.key`), with no repeats.
-  source: Text,       // The formula and tags as they're written, on one line and safe to print.
+  source: Text,       // The formula, range and tags as written, on one line and safe to print.
   slot: Slot?,        // A plain amount shows no result, so it has none.
 }
+
+// The least and the greatest that a guess could turn out to be.
+pub data Range { low: End, high: End }
+pub data End { figure: Figure, source: Text }
 
 // The bytes of the notes that hold a mark's result. A mark that has no result yet has an empty
 // slot, and `lead` is what has to be written before its first one.

@@ -5,9 +5,10 @@ import scan { Scanner }
 import unicode
 import ./figure { Figure }
 import ./formula { Expression, Formula, Operator, Reference, Rounding, Scope, Step }
-import ./mark { Mark, Slot }
+import ./mark { End, Mark, Range, Slot }
 
 const digits = ascii_set("0123456789")
+const non_letters = ascii_set_where(c => c is not 'a'..='z')
 const currency_signs: List<Text> = ["$", "£", "€"]
 
 type Parser {
@@ -35,10 +36,27 @@ fn on_one_line(text: Str) -> Text { text.words().list().join(" ") }
 
 // `text` is what's between the braces, and begins at byte `offset` of the notes.
 pub fn read_mark(text: Str, offset: Size, line: Int = 1) -> Mark {
+  read_parts(text, offset, line) catch e {
+    // A range in the wrong place can trip up any part of a mark, so they all share this advice.
+    if not seems_to_have_range(text) or e.message.contains("this range") { fail e }
+    fail scan.ParseError { ..e, message: "{e.message} ({range_advice})" }
+  }
+}
+
+const range_advice = "a range only follows a guessed amount, as in ~900 from 800 to 1,200 #tag"
+
+fn seems_to_have_range(text: Str) -> Bool {
+  lower = text.lower_ascii()
+  words = lower.split_in(non_letters)
+  words.find("from") is some(at) and words[at..].has("to")
+}
+
+fn read_parts(text: Str, offset: Size, line: Int) -> Mark {
   var input = scan.new(text)
   name = read_definition(edit input)
   start = input.offset()
   formula: Formula? = if input.eat_token("?") { none } else { read_formula(edit input) }
+  range: Range? = if formula is some(written) { read_range(edit input, written) } else { none }
   var tags = List<Text>()
   while read_tag(edit input) is some(tag) { tags.push_unique(tag) }
   source = printf.replace_control_chars(on_one_line(input.text_since(start)))
@@ -52,7 +70,7 @@ pub fn read_mark(text: Str, offset: Size, line: Int = 1) -> Mark {
     slot = Slot { start: offset + text.trim_end().size, shown: "", lead: " => " }
   }
 
-  Mark { line, name, formula, tags, source, slot }
+  Mark { line, name, formula, range, tags, source, slot }
 }
 
 // Reads `name =`, if that comes next.
@@ -62,6 +80,35 @@ fn read_definition(edit input: Scanner) -> Text? {
   if ahead.eat_token("=>") or not ahead.eat_token("=") { return none }
   input = ahead
   name
+}
+
+// Reads `from 800 to 1,200`, if that comes next and the formula can have a range.
+fn read_range(edit input: Scanner, formula: Formula) -> Range? {
+  guess = try formula.guessed_amount()
+  if not eat_keyword(edit input, "from") { return none }
+  low = read_end(edit input)
+  if not eat_keyword(edit input, "to") { fail in_range(expected(edit input, "\"to\"")) }
+  high = read_end(edit input)
+  if high.figure.is_below(low.figure) { fail input.error("put the lower end of this range first") }
+  if guess.is_below(low.figure) or high.figure.is_below(guess) {
+    fail input.error("the guess is outside this range, so change one or the other")
+  }
+
+  Range { low, high }
+}
+
+fn read_end(edit input: Scanner) -> End {
+  start = input.offset()
+  is_negative = input.eat_token("-")
+  var parser = Parser { input }
+  size = parser.number("a firm number") catch e { fail in_range(e) }
+  input = parser.input
+  figure = if is_negative { size.negated() } else { size }
+  End { figure, source: on_one_line(input.text_since(start)) }
+}
+
+fn in_range(error: scan.ParseError) -> scan.ParseError {
+  scan.ParseError { ..error, message: "in this range, {error.message}" }
 }
 
 fn read_tag(edit input: Scanner) -> Text? {
@@ -227,13 +274,13 @@ fn Parser.rounded(edit self, mode: Round) -> Expression {
 }
 
 // A comma between two digits is always part of the number.
-fn Parser.number(edit self) -> Figure {
+fn Parser.number(edit self, wanted: Str = "a number or a name") -> Figure {
   for sign in currency_signs {
     if @input.eat_token(sign) { break }
   }
 
   start = @input.offset()
-  if @input.eat_while(digits).is_empty() { fail expected(edit @input, "a number or a name") }
+  if @input.eat_while(digits).is_empty() { fail expected(edit @input, wanted) }
   while @input.rest.bytes is [',' | '.', '0'..='9', ..] {
     _ = @input.next()
     @input.skip_while(digits)

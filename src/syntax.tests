@@ -176,3 +176,73 @@ test "a mark keeps all of its tags, and a total all of its titles" {
   expect total.formula?.references == [:total("a", :section(["A", "Big Shop", "C", "D"]))]
   expect total.tags == ["1099", "b", "c", "d", "e"]
 }
+
+fn ends_of(text: Str) -> List<Text>? {
+  range = try read_mark(text, 0).range
+  [range.low.source, range.low.figure.text(), range.high.source, range.high.figure.text()]
+}
+
+test "a guessed amount may have a range, whose ends are kept as they're written" {
+  tips = read_mark("tips = ~900 from 800\n  to 1,200 #income", 0)
+  expect tips.definition() == "tips = ~900 from 800 to 1,200 #income"
+  expect tips.tags == ["income"] and tips.slot is none
+  expect ends_of("~20 FROM $15 To £25.5") == ["$15", "15", "£25.5", "25.50"]
+  expect ends_of("~12% from 10% to 0.125 => ~7") == ["10%", "0.10", "0.125", "0.125"]
+  expect ends_of(each("~-5", "-~5") + " from -$1,000 to -2") == ["-$1,000", "-1,000", "-2", "-2"]
+  expect ends_of("~900") is none
+}
+
+test "a guess lies within its range, whose lower end comes first" {
+  numbers = ["-1,000", "-2.5", "0", "7%", "0.5", "9", "10"]
+  (low, guess, high) = (each(0..7), each(0..7), each(0..7))
+  wanted: Text? = if high < low {
+    "put the lower end of this range first"
+  } else if low <= guess <= high {
+    none
+  } else {
+    "the guess is outside this range, so change one or the other"
+  }
+
+  expect complaint("~{numbers[guess]} from {numbers[low]} to {numbers[high]}") == wanted
+}
+
+test "a range's ends are firm numbers" {
+  expect complaint("~5 from ~1 to 9") == `in this range, expected a firm number, but found "~1"`
+  expect complaint("~5 from 1 to b") == `in this range, expected a firm number, but found "b"`
+  expect complaint("~5 from 1") == `in this range, expected "to" before the }`
+  expect complaint("~5 from 1 to 12,50")
+    == "in this range, 12,50 isn't a number like 1200, 1,200.50 or 7.5%"
+  end = each("", "?", "--1", "(5)", "5 + 0", ".5", "5 5")
+  expect complaint(each("~5 from {end} to 9", "~5 from -9 to {end}"))?.contains("range") == true
+}
+
+test "a range that follows anything else is refused" {
+  mark = each(
+    "5 _",
+    "-5 _",
+    "? _",
+    "b _",
+    "~b _",
+    "_",
+    "~5 * 1 _",
+    "1 * ~5 _",
+    "--~5 _",
+    "~5 #tag _",
+    "~5 => ~5 _",
+    "~5 _ _",
+    "~5 _ * 2",
+    "(~5 _)",
+    "min(~5 _, 7)",
+    "round(~5 _)",
+    "sum(#a _)",
+  )
+  message = complaint("a = " + mark.replace("_", each("from -9 to 9", "From -9\nTO 9")))
+  expect message?.ends_with("({range_advice})") == true
+}
+
+test "from and to are still names" {
+  mark = read_mark("from = to - ~from + round(to to 5)", 0)
+  expect mark.name == "from" and mark.range is none
+  expect mark.formula?.references == [:name("to"), :name("from"), :name("to")]
+  expect ends_of("to = ~5 from 1 to 9 #from") == ["1", "1", "9", "9"]
+}
