@@ -146,7 +146,7 @@ pub fn Expression.value(self, values: [Fraction]) -> Fraction fails DivisionByZe
   }
 }
 
-fn apply(left: Fraction, operator: Operator, right: Fraction) -> Fraction {
+pub fn apply(left: Fraction, operator: Operator, right: Fraction) -> Fraction {
   claim every a: Ratio, b: Ratio {
     if left.is_exactly(a) and right.is_exactly(b) {
       if operator.meaning(a, b) is some(exact) {
@@ -174,7 +174,7 @@ fn apply(left: Fraction, operator: Operator, right: Fraction) -> Fraction {
   }
 }
 
-fn round(number: Fraction, rounding: Rounding) -> Fraction {
+pub fn round(number: Fraction, rounding: Rounding) -> Fraction {
   claim every exact: Ratio {
     if number.is_exactly(exact) {
       if rounding.meaning(exact) is some(rounded) {
