@@ -68,6 +68,27 @@ The exit code is 0 if all is well, even with guesses and missing amounts. It's 1
 the notes, 2 for a wrong command line or a file that can't be read or saved, and 3 if the report
 couldn't be printed.
 
+## How far off it could be
+
+If all of a result's guesses have ranges, the report gives its bounds. With
+`{tips = ~900 from 800 to 1,200 #income}` in the notes above, it says
+
+      line 2: income is ~53,200, from 53,100 to 53,500, resting on tips (line 1)
+
+If any of its guesses has no range, there are no bounds, and a `~` inside a formula never has one.
+Ranges change no result in the notes.
+
+Bounds follow the formula as it's written. Each operation, total, `min`, `max` or rounding takes the
+least and the greatest that it could give, with each operand anywhere within its own bounds,
+whatever the others are. So `tips - tips` is from -400 to 400, although it always comes to 0. A guess
+that's used twice can make the bounds wider than they need be, but never too narrow.
+
+- Bounds are exact. One whose digits never end is printed to four places, the lower rounded down and
+  the upper up. A formula that needs it uses the exact one.
+- If a divisor's bounds include zero, that result and all that need it say `with no bounds`. That's
+  no mistake.
+- A result keeps its `~` even if its bounds are equal.
+
 ## When the notes are refused
 
 The file is left alone, there's no report, each mistake is printed with its line and the exit code

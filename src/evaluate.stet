@@ -72,6 +72,11 @@ pub fn evaluate(nodes: [Node]) -> List<Outcome> {
   outcomes
 }
 
+// The goals and all that they need. Unless there's a circle, each comes after those that it needs.
+pub fn with_all_needed(nodes: [Node], goals: [Int]) -> List<Size> {
+  Graph.of_lists(nodes.map(node => node.needs())).postorder(goals).map(at => Size(at))
+}
+
 pub spec fn are_up_to_date(nodes: [Node], outcomes: [Outcome]) -> Bool {
   outcomes.size == nodes.size and every at, node in nodes { is_up_to_date(at, node, outcomes) }
 }

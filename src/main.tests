@@ -27,7 +27,8 @@ const example: [u8] = embed "../example/taxes.md"
 // `stet test --thorough` damages this file too, so it has every part of the format.
 test "a household's notes are refreshed" with scenarios {
   start = (example.utf8() else panic("the example is text")) + "#\u{a0}Café #\r### Tips\r\n"
-  mark = `\{ {~£7.5 #t} {round_up(min(-1,000, sum(#t in "café" / "Tips")) / 3 to 50)`
+  mark = `\{ {~£7.5 #t} {~1 from -$2 to 150% #t} `
+    + `{round_up(min(-1,000, sum(#t in "café" / "Tips")) / 3 to 50)`
   with_notes(start + mark + "}", () => {
     expect run_command("notes").exit_code == 0
     expect read_file("notes") == start + mark + " => ~-350}"
@@ -155,6 +156,76 @@ test "a doubtful heading doesn't matter if no total keeps to a section" with sce
   with_notes(text, () => {
     expect run_command("notes")
       == CommandResult { stdout: "Changed:\n  line 9: income is 150 (new)\n" }
+  })
+}
+
+const ranged = [
+  `Ann made {wages = 50,000 #income}, and {tips = ~900 from 800 to 1,200 #income} in tips.`,
+  `The tax on {income = sum(#income)} is {tax = round(income * rate)}, at {rate = ~12% from 10% to 12%}.`,
+  `{capped = min(500, tips)} and {tips - tips}.`,
+  `{state = income * ~5%}, so {from = tax + state}.`,
+].join("\n")
+
+fn printed(lines: [Str]) -> Text { lines.join("\n") + "\n" }
+
+test "a result whose guesses all have ranges is given bounds" with scenarios {
+  with_notes(ranged, () => {
+    expect run_command("notes") == CommandResult {
+      stdout: printed([
+        `Changed:`,
+        `  line 2: income is ~50,900 (new)`,
+        `  line 2: tax is ~6,108 (new)`,
+        `  line 3: capped is ~500 (new)`,
+        `  line 3: {tips - tips} is ~0 (new)`,
+        `  line 4: state is ~2,545 (new)`,
+        `  line 4: from is ~8,653 (new)`,
+        "",
+        `Guesses:`,
+        `  line 1: tips = ~900 from 800 to 1,200 #income`,
+        `  line 2: rate = ~12% from 10% to 12%`,
+        `  line 4: state = income * ~5%`,
+        "",
+        `Results that rest on guesses:`,
+        `  line 2: income is ~50,900, from 50,800 to 51,200, resting on tips (line 1)`,
+        `  line 2: tax is ~6,108, from 5,080 to 6,144, resting on tips (line 1), rate (line 2)`,
+        `  line 3: capped is ~500, from 500 to 500, resting on tips (line 1)`,
+        `  line 3: {tips - tips} is ~0, from -400 to 400, resting on tips (line 1)`,
+        `  line 4: state is ~2,545, resting on tips (line 1), state (line 4)`,
+        `  line 4: from is ~8,653, resting on tips (line 1), rate (line 2), state (line 4)`,
+      ]),
+    }
+  })
+}
+
+test "bounds stay exact, and it's no mistake to have none" with scenarios {
+  text = printed([
+    `{gain = ~2 from -3 to 4} {people = ~4 from 3 to 6}`,
+    `{each = -100 / people} {thrice = each * 3} {mixed = gain * -people}`,
+    `{ratio = 10 / gain} {least = min(1, ratio)}`,
+  ])
+
+  with_notes(text, () => {
+    expect run_command("notes") == CommandResult {
+      stdout: printed([
+        `Changed:`,
+        `  line 2: each is ~-25 (new)`,
+        `  line 2: thrice is ~-75 (new)`,
+        `  line 2: mixed is ~-8 (new)`,
+        `  line 3: ratio is ~5 (new)`,
+        `  line 3: least is ~1 (new)`,
+        "",
+        `Guesses:`,
+        `  line 1: gain = ~2 from -3 to 4`,
+        `  line 1: people = ~4 from 3 to 6`,
+        "",
+        `Results that rest on guesses:`,
+        `  line 2: each is ~-25, from -33.3334 to -16.6666, resting on people (line 1)`,
+        `  line 2: thrice is ~-75, from -100 to -50, resting on people (line 1)`,
+        `  line 2: mixed is ~-8, from -24 to 18, resting on gain (line 1), people (line 1)`,
+        `  line 3: ratio is ~5, with no bounds, resting on gain (line 1)`,
+        `  line 3: least is ~1, with no bounds, resting on gain (line 1)`,
+      ]),
+    }
   })
 }
 

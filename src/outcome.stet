@@ -75,6 +75,9 @@ pub spec fn Outcome.is_shown_by(self, text: [u8]) -> Bool {
   }
 }
 
+// Whether it's a number that rests on a guess.
+pub fn Outcome.is_estimate(self) -> Bool { self is :known(_, guesses) and not guesses.is_empty() }
+
 // What's written in the notes.
 pub fn Outcome.text(self) -> Text {
   claim @is_shown_by(result)

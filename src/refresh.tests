@@ -98,13 +98,40 @@ test "every guess or missing amount behind a result is named, in the order of th
   expect summary.lines().has("  line 301: {remark} {names}")
 }
 
+fn estimates_in(text: Str) -> List<Text> {
+  refresh(text).summary
+    .lines()
+    .filter(line => line.contains("resting on"))
+    .map(line => { line.trim_prefix("  line 1: ").cut_text(", resting on").0 })
+}
+
+test "nothing is said of bounds if a guess has no range, even if a divisor may be zero" {
+  formula = each("b + c", "c + b", "sum(#t)", "1 / a + c", "b + ~1")
+  found = estimates_in("\{d = {formula}} " + `{a = ~1 from 0 to 2} {b = 1 / a #t} {c = ~1 #t}`)
+  expect found == ["d is ~2", "b is ~1, with no bounds"]
+}
+
+test "a total has no bounds if one of its amounts has none" {
+  expect estimates_in(`{t = sum(#t)} {a = ~1 from 0 to 2 #t} {b = 1 / a #t}`)
+    == ["t is ~2, with no bounds", "b is ~1, with no bounds"]
+}
+
+test "a guess that shows a result has its range for bounds" {
+  expect estimates_in(`{a = ~5% from -$1 to 7% => 3}`) == ["a is ~0.05, from -1 to 0.07"]
+}
+
+test "a result with no number has no bounds, and doesn't spoil the others'" {
+  text = `{a = ~1 from 0 to 3} {a + b} {b = ?} {a / 3} {a + typo} {c = c + a} {d = a * 2}`
+  expect estimates_in(text) == ["d is ~2, from 0 to 6"]
+}
+
 test "a pasted control character stays in the notes, but doesn't reach the terminal" {
   refreshed = refresh("# A\u{1b}[8m\n\{1 #a} \{sum(#a in \"A\u{1b}[8m\")}")
   expect refreshed.text == "# A\u{1b}[8m\n\{1 #a} \{sum(#a in \"A\u{1b}[8m\") => 1}"
   expect refreshed.summary == "Changed:\n  line 2: \{sum(#a in \"A\u{fffd}[8m\")} is 1 (new)\n"
 }
 
-const sample = "# Ann é\r\n\\\{ \{a = ~$1,200.5 #t} \{? #u}\n"
+const sample = "# Ann é\r\n\\\{ \{a = ~$1,200.5 #t} \{? #u} \{~5 from -1 to 9}\n"
   + `## B {c = round(a / 3 to 0.01) - min(-2, 5%) => ~1} {sum(#t in "Ann é" / "B") + sum(#u here)}`
 
 const slips: List<Text> = [

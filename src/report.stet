@@ -1,4 +1,5 @@
 // Says in words what a run found. `nodes` and `outcomes` have one item for each mark.
+import ./bounds { Bounds }
 import ./evaluate { Node }
 import ./formula { Reference }
 import ./mark { Mark }
@@ -7,6 +8,7 @@ import ./outcome { Outcome, Problem }
 
 // Lists what changed, and what isn't final yet.
 pub fn summary(marks: [Mark], nodes: [Node], outcomes: [Outcome]) -> Text {
+  bounded = bounds.find(marks, nodes, outcomes)
   var changed = "", guesses = "", estimates = "", missing = "", waiting = ""
   for at, mark in marks {
     line = "  line {mark.line}:"
@@ -21,8 +23,10 @@ pub fn summary(marks: [Mark], nodes: [Node], outcomes: [Outcome]) -> Text {
     }
 
     match outcomes[at] {
-      :known(_, sources) if not sources.is_empty() =>
-        estimates.add("{line} {mark.label()} is {shown}, resting on {listed(marks, sources)}\n")
+      :known(_, sources) if not sources.is_empty() => {
+        estimate = statement(mark, shown, bounded.get(at))
+        estimates.add("{line} {estimate}, resting on {listed(marks, sources)}\n")
+      }
       :missing(gaps) if mark.formula is not none =>
         waiting.add("{line} {mark.label()} needs {listed(marks, gaps)}\n")
       else => {}
@@ -39,6 +43,11 @@ pub fn summary(marks: [Mark], nodes: [Node], outcomes: [Outcome]) -> Text {
   ]
 
   parts.filter(text => not text.is_empty()).join("\n")
+}
+
+fn statement(mark: Mark, shown: Str, found: read Bounds?) -> Text {
+  ending = found.map(it => ", {it.text()}") else ""
+  "{mark.label()} is {shown}{ending}"
 }
 
 fn part(heading: Str, lines: Str) -> Text {
