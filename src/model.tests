@@ -17,7 +17,13 @@ type Term =
   | round(Text, Term, cents: Int)
 
 // One line of the notes, after a heading if `level` isn't 0. With no term, it's a missing amount.
-data Entry { level: Int, term: Term?, tags: List<Int>, old_result: Text? }
+data Entry {
+  level: Int,
+  term: Term?,
+  tags: List<Int>,
+  old_result: Text?,
+  range: (Int, Int)? = none,  // In cents.
+}
 
 fn one_of(edit rng: Rng, choices: [Str]) -> Text { choices[rng.below(choices.size)] }
 
@@ -118,7 +124,8 @@ fn written(term: Term) -> Text {
 fn definition(entries: [Entry], at: Int) -> Text {
   entry = entries[at]
   tags = entry.tags.map(tag => " #t{tag}").join("")
-  "n{at} = {entry.term.map(term => written(term)) else "?"}{tags}"
+  range = entry.range.map(((low, high)) => " from {money(low)} to {money(high)}") else ""
+  "n{at} = {entry.term.map(term => written(term)) else "?"}{range}{tags}"
 }
 
 fn write_notes(entries: [Entry], result_of: fn(Int) -> Text?) -> Text {
@@ -337,17 +344,81 @@ fn needs_of(entries: [Entry], at: Int) -> Set<Int> {
   needs
 }
 
-// Names each entry of some kind that this one is or needs.
-fn behind(entries: [Entry], at: Int, is_wanted: fn(Entry) -> Bool) -> Text {
+// Each entry of some kind that this one is or needs.
+fn entries_behind(entries: [Entry], at: Int, is_wanted: fn(Entry) -> Bool) -> List<Int> {
   needs = needs_of(entries, at)
-  var names = List<Text>()
+  var found = List<Int>()
   for other, entry in entries {
-    if is_wanted(entry) and (other == at or needs.has(other)) {
-      names.push("n{other} (line {line_of(entries, other)})")
-    }
+    if is_wanted(entry) and (other == at or needs.has(other)) { found.push(other) }
   }
 
-  names.join(", ")
+  found
+}
+
+fn behind(entries: [Entry], at: Int, is_wanted: fn(Entry) -> Bool) -> Text {
+  found = entries_behind(entries, at, is_wanted)
+  found.map(other => "n{other} (line {line_of(entries, other)})").join(", ")
+}
+
+fn is_less(a: Ratio, b: Ratio) -> Bool { arithmetic(a, "-", b).top.negative }
+
+// The least and the greatest that a term of the entry at `at` could be.
+fn ends_of(entries: [Entry], at: Int, term: Term) -> (Ratio, Ratio) fails BadArithmetic {
+  match term {
+    :cents(cents) => (of_cents(cents), of_cents(cents))
+    :guess(_) => {
+      (low, high) = entries[at].range else panic("every guess has a range")
+      (of_cents(low), of_cents(high))
+    }
+    :negated(inner) => ends_of(entries, at, :pair(:cents(0), "-", inner))
+    :bracketed(inner) => ends_of(entries, at, inner)
+    :round(function, inner, cents) => {
+      (low, high) = ends_of(entries, at, inner)
+      (rounded(function, low, cents), rounded(function, high, cents))
+    }
+    :pair(left, operator, right) =>
+      ends_of_pair(ends_of(entries, at, left), operator, ends_of(entries, at, right))
+    else => {
+      var total = (of_cents(0), of_cents(0))
+      for other in meant(entries, at, term) {
+        total = ends_of_pair(total, "+", ends_of_entry(entries, other))
+      }
+
+      total
+    }
+  }
+}
+
+fn ends_of_entry(entries: [Entry], at: Int) -> (Ratio, Ratio) fails BadArithmetic {
+  ends_of(entries, at, entries[at].term else panic("every input has a number"))
+}
+
+fn ends_of_pair(left: (Ratio, Ratio), operator: Str, right: (Ratio, Ratio)) -> (Ratio, Ratio) {
+  ((a, b), (c, d)) = (left, right)
+  if operator == "-" { return (arithmetic(a, "-", d), arithmetic(b, "-", c)) }
+  if operator is not "*" | "/" {
+    return (arithmetic(a, operator, c), arithmetic(b, operator, d))
+  }
+
+  if operator == "/" and c.top.sign() != d.top.sign() { fail BadArithmetic {} }
+  var corners = [(a, c), (a, d), (b, c), (b, d)].map(((x, y)) => arithmetic(x, operator, y))
+  corners.sort_with((x, y) => is_less(x, y))
+  (corners[0], corners[3])
+}
+
+fn bound(number: Ratio, is_upper: Bool) -> Text {
+  if digits(number) is some(exact) { return exact }
+  toward_zero = divide(number.top.mul_int(10_000), number.bottom).quotient
+  step = if is_upper == number.top.negative { 0 } else { number.top.sign() }
+  digits(Ratio { top: toward_zero.add_int(step), bottom: Integer.from_int(10_000) })
+    else panic("it has four places")
+}
+
+// What follows the result of an entry that rests on a guess.
+fn expected_bounds(entries: [Entry], at: Int) -> Text {
+  if entries_behind(entries, at, is_guess).any(guess => entries[guess].range is none) { return "" }
+  (low, high) = ends_of_entry(entries, at) catch _ { return ", with no bounds" }
+  ", from {bound(low, false)} to {bound(high, true)}"
 }
 
 fn is_totaled(entries: [Entry], at: Int, tag: Int) -> Bool {
@@ -389,7 +460,7 @@ fn expected_warnings(entries: [Entry], results: [Text?]) -> Text {
   estimates = report_part(entries, "Results that rest on guesses", at => {
     result = results[at] else return []
     if not result.starts_with("~") { return [] }
-    ["n{at} is {result}, resting on {behind(entries, at, is_guess)}"]
+    ["n{at} is {result}{expected_bounds(entries, at)}, resting on {behind(entries, at, is_guess)}"]
   })
 
   missing = report_part(entries, "Missing amounts", at => {
@@ -557,4 +628,92 @@ test "the report agrees with the model when many amounts aren't final" (seed: u6
   }
 
   compare_with_model(entries)
+}
+
+// Small numbers, so that ranges often reach zero or cross it, and divisions often end.
+fn some_ranged_guess(edit rng: Rng, tags: List<Int>) -> Entry {
+  unit = [1, 25, 100][rng.below(3)]
+  cents = (rng.below(21) - 8) * unit
+  range = (cents - rng.below(5) * unit, cents + rng.below(5) * unit)
+  Entry { level: 0, term: :guess(:cents(cents)), tags, old_result: none, range }
+}
+
+// Four amounts, most of them with ranges, and formulas that build on them and on each other.
+fn some_ranged_entries(seed: u64) -> List<Entry> {
+  var rng = random.new(seed), entries = List<Entry>()
+  for at in 0..4 {
+    entry = some_ranged_guess(edit rng, [at % 2])
+    entries.push(match rng.below(10) {
+      0 => Entry { ..entry, range: none }
+      1 => Entry { ..entry, term: :cents(250), range: none }
+      2 => Entry { ..entry, old_result: "7" }
+      else => entry
+    })
+  }
+
+  for at in 4..12 {
+    operator = one_of(edit rng, ["+", "-", "*", "/", "min", "max"])
+    (name, other) = (Term.name(rng.below(at)), some_term(edit rng, at - 1, rng.below(3)))
+    term: Term = if rng.below(2) == 0 {
+      :pair(name, operator, other)
+    } else {
+      :pair(other, operator, name)
+    }
+
+    entries.push(Entry { level: 0, term, tags: [], old_result: none })
+  }
+
+  entries
+}
+
+test "bounds agree with the model" (seed: u64) { compare_with_model(some_ranged_entries(seed)) }
+
+// The notes with sections, circles and missing amounts, but with a range for each guessed amount.
+fn some_entries_with_ranges(seed: u64) -> List<Entry> {
+  some_entries(seed).map(entry => {
+    some(:guess(:cents(cents))) = entry.term else return entry
+    Entry { ..entry, range: (cents - 700, cents + 50) }
+  })
+}
+
+test "ranges agree with the model amid mistakes and missing amounts" (seed: u64) {
+  compare_with_model(some_entries_with_ranges(seed))
+}
+
+fn without_results(entries: [Entry]) -> Text { write_notes(entries, _ => none) }
+
+fn ratio_in(text: Str) -> Ratio {
+  (whole, decimals) = text.trim_prefix("~").replace(",", "").cut('.')
+  top = Integer.parse_decimal(whole + (decimals else ""), 100_000) else panic("{text} is a number")
+  Ratio { top, bottom: Integer.from_int(10).pow(decimals?.size else 0) }
+}
+
+fn text_between(text: Str, start: Str, end: Str) -> Text? {
+  (try text.cut_text(start).1).cut_text(end).0
+}
+
+// This one knows nothing of how bounds are found. It only compares what two runs wrote.
+test "no real figures within their ranges give a result beyond its bounds" (seed: u64, luck: u64) {
+  var entries = some_ranged_entries(seed), rng = random.new(luck)
+  report = refresh.refresh(without_results(entries)).summary
+  estimates = text_between(report, "Results that rest on guesses:", "\n\n") else ""
+  for _ in 0..5 {
+    var real = copy entries
+    for edit entry in real {
+      (low, high) = entry.range else continue
+      cents = [low, high, low + rng.below(high - low + 1)][rng.below(3)]
+      entry = Entry { ..entry, term: :cents(cents), range: none }
+    }
+
+    lines = refresh.refresh(without_results(real)).text.lines().map(line => copy line)
+    for at in 4..entries.size {
+      estimate = text_between(estimates, ": n{at} is ", ", resting") else continue
+      (low, some(high)) = (estimate.cut_text(", from ").1 else continue).cut_text(" to ")
+        else panic("bounds have two ends")
+      shown = text_between(lines[at].cut_text("n{at} =").1 else "", "=> ", "}") else ""
+      if shown == "error" { continue }  // Its digits never end.
+      expect not is_less(ratio_in(shown), ratio_in(low))
+      expect not is_less(ratio_in(high), ratio_in(shown))
+    }
+  }
 }
