@@ -89,6 +89,22 @@ that's used twice can make the bounds wider than they need be, but never too nar
   no mistake.
 - A result keeps its `~` even if its bounds are equal.
 
+To see which receipt to look for first, run `tmp/main --weigh NAME FILE`. It works the notes out
+afresh, saves nothing, and prints this in place of the report:
+
+    refund is ~-482, from -747 to -189
+      line 2: autumn moves it by 415, giving ~-275 at 3,000 and ~-690 at 4,200
+      line 3: miles moves it by 97, giving ~-516 at 1,100 and ~-419 at 1,500
+
+Each guess that the result rests on gets a line, and a guess rests on itself. A result that's firm,
+`?` or `error` has just the first line.
+
+- Each figure is what the result would be with that guess at that end, and the others as they stand.
+  The move is the greatest less the least of those two figures and today's.
+- If either figure is `error`, the guess `can break it`, which is no mistake. Those come first, then
+  the largest moves, and then each guess that `has no range`. Ties keep the notes' order.
+- Refusals, mistakes and exit codes are as in a dry run. If nothing has that name, the exit code is 2.
+
 ## When the notes are refused
 
 The file is left alone, there's no report, each mistake is printed with its line and the exit code

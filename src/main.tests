@@ -229,6 +229,68 @@ test "bounds stay exact, and it's no mistake to have none" with scenarios {
   })
 }
 
+// Expects this of --weigh, with or without --dry-run, and that the notes are left as they were.
+fn expect_weighing(text: Str, name: Str, expected: CommandResult) {
+  with_notes(text, () => {
+    expect run_command("--weigh {name} {each("", "--dry-run ")}notes") == expected
+    expect read_file("notes") == text
+  })
+}
+
+test "the guesses behind a result are weighed, largest first" with scenarios {
+  expect_weighing(ranged, "FROM", CommandResult {
+    stdout: printed([
+      `from is ~8,653`,
+      `  line 2: rate moves it by 1,018, giving ~7,635 at 10% and ~8,653 at 12%`,
+      `  line 1: tips moves it by 68, giving ~8,636 at 800 and ~8,704 at 1,200`,
+      `  line 4: state has no range`,
+    ]),
+  })
+}
+
+test "a guess that can break a result comes first, and mistakes are still printed" with scenarios {
+  text = printed([
+    `{idle = ~7 from 5 to 9} and {~20 from $15 to $25.50 #cost}.`,
+    `{peak = ~10 from 0 to 20} and {tie = ~1 from 0 to 10 #cost}.`,
+    `{days = ~4 from 0 to 5}, and {other = typo}.`,
+    `{Total = sum(#cost) + min(peak, 20 - peak) + min(idle, 2) + 100 / days => 3}`,
+  ])
+
+  expect_weighing(text, "total", CommandResult {
+    exit_code: 1,
+    stdout: printed([
+      `Total is ~58, with no bounds`,
+      `  line 3: days can break it, giving error at 0 and ~53 at 5`,
+      `  line 1: {~20 from $15 to $25.50 #cost} moves it by 10.50, giving ~53 at $15 and ~63.50 at $25.50`,
+      `  line 2: peak moves it by 10, giving ~48 at 0 and ~48 at 20`,
+      `  line 2: tie moves it by 10, giving ~57 at 0 and ~67 at 10`,
+      `  line 1: idle moves it by 0, giving ~58 at 5 and ~58 at 9`,
+    ]),
+    stderr: "notes:3: can't work out other: nothing is named typo\n",
+  })
+}
+
+const owing = `{tips = ~900 from 800 to 1,200} {bonus = ?} {owed = tips + bonus => 5}`
+
+test "a result that waits for a missing amount has nothing to weigh" with scenarios {
+  expect_weighing(owing, "owed", CommandResult { stdout: "owed is ?\n" })
+}
+
+test "an unknown name is all that's printed" with scenarios {
+  expect_weighing(owing + each("", `{1 / 0}`), "refund", CommandResult {
+    exit_code: 2,
+    stderr: "sums: nothing is named refund\n",
+  })
+}
+
+test "notes that are refused aren't weighed" with scenarios {
+  expect_weighing(`{tips = ~1,300 from 800 to 1,200}`, each("tips", "typo"), CommandResult {
+    exit_code: 1,
+    stderr: "notes:1: the guess is outside this range, so change one or the other\n"
+      + "sums: nothing was refreshed, so the results may be out of date\n",
+  })
+}
+
 test "every mistake is printed, and gives the same exit code in a dry run" with scenarios {
   with_notes("\{a}\n\{1 / 0}", () => {
     run = run_command(each("notes", "-n notes"))
@@ -249,7 +311,7 @@ test "guesses and missing amounts aren't mistakes" with scenarios {
 
 test "a file that's missing or isn't text is refused" with scenarios {
   with_notes("", () => {
-    flag = each("", "-n ")
+    flag = each("", "-n ", "--weigh b ")
     expect run_command("{flag}other")
       == CommandResult { exit_code: 2, stderr: "sums: \"other\": no such file or folder\n" }
     expect read_file("other") is none
@@ -285,7 +347,9 @@ test "whatever fails, the notes are the old ones or the new ones" with scenarios
 }
 
 test "two runs at once act as if one ran after the other" with scenarios {
-  with_notes(stale, () => check_concurrent(each("notes", "-n notes"), each("notes", "-n notes")))
+  with_notes(stale, () => {
+    check_concurrent(each("notes", "-n notes", "--weigh b notes"), each("notes", "-n notes"))
+  })
 }
 
 test "what an editor saves during a run is kept" with scenarios {

@@ -6,6 +6,8 @@ import ./mark { Mark }
 import ./notes { Mistake }
 import ./outcome { Outcome, Problem }
 
+pub data Report { summary: Text, mistakes: List<Mistake> }
+
 // Lists what changed, and what isn't final yet.
 pub fn summary(marks: [Mark], nodes: [Node], outcomes: [Outcome]) -> Text {
   bounded = bounds.find(marks, nodes, outcomes)
@@ -45,7 +47,8 @@ pub fn summary(marks: [Mark], nodes: [Node], outcomes: [Outcome]) -> Text {
   parts.filter(text => not text.is_empty()).join("\n")
 }
 
-fn statement(mark: Mark, shown: Str, found: read Bounds?) -> Text {
+// Such as "refund is ~-482, from -747 to -189".
+pub fn statement(mark: Mark, shown: Str, found: read Bounds?) -> Text {
   ending = found.map(it => ", {it.text()}") else ""
   "{mark.label()} is {shown}{ending}"
 }

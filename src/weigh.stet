@@ -1,0 +1,64 @@
+// Says how far each guess could move one result. Nothing here touches a file.
+import ./bounds
+import ./evaluate
+import ./figure { Figure }
+import ./links
+import ./mark { Range }
+import ./notes { Unreadable }
+import ./outcome { Outcome }
+import ./report { Report }
+import ./syntax
+import ./what_if
+
+pub data UnknownName { name: Text }
+
+type Weight = breaks | moves(Figure) | no_range
+
+data Line { weight: Weight, text: Text }
+
+pub fn weigh(text: Str, name: Str) -> Report fails Unreadable | UnknownName {
+  found = notes.read(text)
+  goal = found.named.get(syntax.key(name)) else fail UnknownName { name }
+  marks = found.marks
+  nodes = links.link(found)
+  outcomes = evaluate.evaluate(nodes)
+  mistakes = report.mistakes(marks, outcomes)
+
+  bounded = if outcomes[goal].is_estimate() { bounds.find(marks, nodes, outcomes) } else { Map() }
+  heading = report.statement(marks[goal], outcomes[goal].text(), bounded.get(goal)) + "\n"
+  :known(today, guesses) = outcomes[goal] else return Report { summary: heading, mistakes }
+
+  steps = what_if.steps_to(goal, nodes, outcomes)
+  var lines = guesses.keys().sorted().map(guess => {
+    start = "  line {marks[guess].line}: {marks[guess].label()}"
+    Range { low, high } = marks[guess].range
+      else return Line { weight: :no_range, text: "{start} has no range\n" }
+    at_low = what_if.outcome_of(goal, steps, nodes, outcomes, guess, low.figure)
+    at_high = what_if.outcome_of(goal, steps, nodes, outcomes, guess, high.figure)
+    giving = "giving {at_low.text()} at {low.source} and {at_high.text()} at {high.source}"
+    distance = move(today, at_low, at_high)
+      else return Line { weight: :breaks, text: "{start} can break it, {giving}\n" }
+    Line { weight: :moves(distance), text: "{start} moves it by {distance.text()}, {giving}\n" }
+  })
+
+  lines.sort_with((a, b) => comes_before(a.weight, b.weight))
+  Report { summary: heading + lines.map(line => line.text).join(""), mistakes }
+}
+
+// Today's figure counts too, since a result may peak between the ends. This is none for an error.
+fn move(today: Figure, at_low: Outcome, at_high: Outcome) -> Figure? {
+  :known(first, _) = at_low else return none
+  :known(second, _) = at_high else return none
+  var figures = [today, first, second]
+  figures.sort_with((a, b) => a.is_below(b))
+  Figure.exactly(figures[2].fraction().minus(figures[0].fraction()))
+    else panic("the difference of two decimals is a decimal")
+}
+
+fn comes_before(a: Weight, b: Weight) -> Bool {
+  match a {
+    :breaks => b is not :breaks
+    :moves(ours) => b is :no_range or (b is :moves(theirs) and theirs.is_below(ours))
+    :no_range => false
+  }
+}
