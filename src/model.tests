@@ -4,6 +4,7 @@
 import big { Integer }
 import random { Rng }
 import ./refresh
+import ./weigh
 
 type Term =
   | cents(Int)
@@ -715,5 +716,58 @@ test "no real figures within their ranges give a result beyond its bounds" (seed
       expect not is_less(ratio_in(shown), ratio_in(low))
       expect not is_less(ratio_in(high), ratio_in(shown))
     }
+  }
+}
+
+// What a run writes for the entry at `at`, even if that's a plain amount.
+fn result_of_run(entries: [Entry], at: Int) -> Text {
+  saved = refresh.refresh(without_results(entries) + "\{n{at}}").text
+  saved.cut_last('>').1?.trim_chars(ascii_set(" }")) else panic("a quote shows its result")
+}
+
+// Lines go in order of `rank`, and then the larger move first.
+data Weighing { rank: Int, move: Ratio = of_cents(0), remark: Text }
+
+fn expected_weighing(entries: [Entry], at: Int, guess: Int) -> Weighing {
+  (low, high) = entries[guess].range else return Weighing { rank: 2, remark: "has no range" }
+  [at_low, at_high] = [low, high].map(end => {
+    var tried = copy entries
+    tried[guess].term = :guess(:cents(end))
+    result_of_run(tried, at)
+  }) else panic("a range has two ends")
+
+  giving = "giving {at_low} at {money(low)} and {at_high} at {money(high)}"
+  if at_low == "error" or at_high == "error" {
+    return Weighing { rank: 0, remark: "can break it, {giving}" }
+  }
+
+  figures = [at_low, at_high, result_of_run(entries, at)].map(shown => ratio_in(shown))
+  var move = of_cents(0)
+  for a in figures {
+    for b in figures { move = arithmetic(move, "max", arithmetic(a, "-", b)) }
+  }
+
+  Weighing { rank: 1, move, remark: "moves it by {digits(move) else "?"}, {giving}" }
+}
+
+fn expected_weighings(entries: [Entry], at: Int) -> Text {
+  today = result_of_run(entries, at)
+  if not today.starts_with("~") { return "n{at} is {today}\n" }
+  var lines = entries_behind(entries, at, is_guess).map(guess => {
+    (expected_weighing(entries, at, guess), "  line {line_of(entries, guess)}: n{guess}")
+  })
+
+  lines.sort_with((a, b) => is_less(b.0.move, a.0.move))
+  lines.sort_by(line => line.0.rank)
+  "n{at} is {today}{expected_bounds(entries, at)}\n"
+    + lines.map(((weighing, start)) => "{start} {weighing.remark}\n").join("")
+}
+
+test "weighing gives the figures that runs do, with each guess at each end" (seed: u64) {
+  entries = if seed % 4 == 0 { some_entries_with_ranges(seed) } else { some_ranged_entries(seed) }
+  for at in 0..entries.size {
+    weighed = weigh.weigh(without_results(entries), "N{at}")
+    expect weighed.summary == expected_weighings(entries, at)
+    expect weighed.mistakes.map(it => "{it.line}: {it.message}") == expected_mistakes(entries)
   }
 }

@@ -31,6 +31,16 @@ expect_text out 'b is ~4, resting on a (line 1)'
 [ -L link.md ]
 [ "$(ls -A | tr '\n' ' ')" = 'err expected link.md notes.md out ' ]
 
+# Weighing doesn't so much as replace the file with a copy.
+printf '{a = ~2 from 1 to 4} {b = a * 2 => 0}\n' > stale.md
+ln stale.md same.md
+expect_exit 0 "$PROGRAM" --weigh b stale.md
+expect_text out 'a moves it by 6, giving ~2 at 1 and ~8 at 4'
+expect_text stale.md '=> 0}'
+[ stale.md -ef same.md ]
+expect_exit 2 "$PROGRAM" stale.md --weigh c
+expect_text err 'nothing is named c'
+
 mkdir taxes
 printf '{1 / 0}\n' > taxes/broken.md
 expect_exit 1 "$PROGRAM" taxes/broken.md
