@@ -36,7 +36,7 @@ pub fn find(marks: [Mark], nodes: [Node], outcomes: [Outcome]) -> Map<Size, Boun
 }
 
 // This is none if the mark rests on a guess that has no range.
-fn of_mark(range: Range?, node: Node, found: Map<Size, Bounds>) -> Bounds? {
+fn of_mark(range: Frozen<Range>?, node: Node, found: Map<Size, Bounds>) -> Bounds? {
   if range is some(Range { low, high }) {
     return :between(Interval { low: low.figure.fraction(), high: high.figure.fraction() })
   }

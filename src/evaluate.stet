@@ -74,6 +74,7 @@ pub fn evaluate(nodes: [Node]) -> List<Outcome> {
 
 // The goals and all that they need. Unless there's a circle, each comes after those that it needs.
 pub fn with_all_needed(nodes: [Node], goals: [Int]) -> List<Size> {
+  // allow(slow-guard): checking the goals takes less than building the graph.
   Graph.of_lists(nodes.map(node => node.needs())).postorder(goals).map(at => Size(at))
 }
 

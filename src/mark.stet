@@ -11,11 +11,11 @@ import ./formula { Formula }
 pub data Mark {
   line: Int,
   name: Text?,
-  formula: Formula?,  // This is none for an amount that's written as ?.
-  range: Range?,      // Only a guess that's a plain amount can have one.
-  tags: List<Text>,   // These are keys (see `syntax.key`), with no repeats.
-  source: Text,       // The formula, range and tags as written, on one line and safe to print.
-  slot: Slot?,        // A plain amount shows no result, so it has none.
+  formula: Formula?,      // This is none for an amount that's written as ?.
+  range: Frozen<Range>?,  // Few marks have one, so it takes no room in the others.
+  tags: List<Text>,       // These are keys (see `syntax.key`), with no repeats.
+  source: Text,           // The formula, range and tags as written, on one line and safe to print.
+  slot: Slot?,            // A plain amount shows no result, so it has none.
 }
 
 // The least and the greatest that a guess could turn out to be.

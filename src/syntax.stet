@@ -56,7 +56,12 @@ fn read_parts(text: Str, offset: Size, line: Int) -> Mark {
   name = read_definition(edit input)
   start = input.offset()
   formula: Formula? = if input.eat_token("?") { none } else { read_formula(edit input) }
-  range: Range? = if formula is some(written) { read_range(edit input, written) } else { none }
+  range: Frozen<Range>? = if formula is some(written) {
+    read_range(edit input, written)
+  } else {
+    none
+  }
+
   var tags = List<Text>()
   while read_tag(edit input) is some(tag) { tags.push_unique(tag) }
   source = printf.replace_control_chars(on_one_line(input.text_since(start)))
@@ -83,7 +88,7 @@ fn read_definition(edit input: Scanner) -> Text? {
 }
 
 // Reads `from 800 to 1,200`, if that comes next and the formula can have a range.
-fn read_range(edit input: Scanner, formula: Formula) -> Range? {
+fn read_range(edit input: Scanner, formula: Formula) -> Frozen<Range>? {
   guess = try formula.guessed_amount()
   if not eat_keyword(edit input, "from") { return none }
   low = read_end(edit input)
@@ -94,7 +99,7 @@ fn read_range(edit input: Scanner, formula: Formula) -> Range? {
     fail input.error("the guess is outside this range, so change one or the other")
   }
 
-  Range { low, high }
+  Frozen.of(Range { low, high })
 }
 
 fn read_end(edit input: Scanner) -> End {
