@@ -59,13 +59,13 @@ pub spec fn Expression.meaning(self, numbers: [Ratio]) -> Ratio? {
 }
 
 // What the first `count` steps make of `start`.
-spec fn after_steps(start: Ratio, steps: [Step], count: Int, numbers: [Ratio]) -> Ratio? {
+pub spec fn after_steps(start: Ratio, steps: [Step], count: Int, numbers: [Ratio]) -> Ratio? {
   if not 0 < count <= steps.size { return start }
   so_far = try after_steps(start, steps, count - 1, numbers)
   steps[count - 1].operator.meaning(so_far, try steps[count - 1].operand.meaning(numbers))
 }
 
-spec fn Operator.meaning(self, left: Ratio, right: Ratio) -> Ratio? {
+pub spec fn Operator.meaning(self, left: Ratio, right: Ratio) -> Ratio? {
   match self {
     :plus => left.plus(right)
     :minus => left.plus(right.negated())
@@ -76,7 +76,7 @@ spec fn Operator.meaning(self, left: Ratio, right: Ratio) -> Ratio? {
   }
 }
 
-spec fn Rounding.meaning(self, number: Ratio) -> Ratio? {
+pub spec fn Rounding.meaning(self, number: Ratio) -> Ratio? {
   units = try Operator.divided_by.meaning(number, @unit.ratio())
   units.rounded(@mode).times(@unit.ratio())
 }

@@ -2,70 +2,204 @@
 // and the greatest that it could, with each operand anywhere in its own interval.
 import big { Integer }
 import ./figure { Figure }
-import ./formula { DivisionByZero, Expression, Operator }
+import ./formula { DivisionByZero, Expression, Operator, Rounding }
 import ./fraction { Fraction }
+import ./numeral
+import ./order
+import ./ratio { Ratio }
 
 pub data Interval { low: Fraction, high: Fraction }
 
-pub fn Interval.just(number: Fraction) -> Interval { Interval { low: number, high: number } }
+pub spec fn Interval.has(self, number: Ratio) -> Bool {
+  @low.ratio().is_at_most(number) and number.is_at_most(@high.ratio())
+}
+
+pub spec fn have_each(intervals: [Interval], numbers: [Ratio]) -> Bool {
+  intervals.size == numbers.size and every at, found in intervals { found.has(numbers[at]) }
+}
+
+pub fn Interval.just(number: Fraction) -> Interval {
+  claim every exact: Ratio { result.has(exact) == number.is_exactly(exact) }
+
+  Interval { low: number, high: number }
+}
 
 pub fn Interval.plus(self, other: Interval) -> Interval {
+  claim every a: Ratio, b: Ratio {
+    if @has(a) and other.has(b) { result.has(a.plus(b)) }
+  } by {
+    order.sums_keep_order(@low.ratio(), a, other.low.ratio(), b)
+    order.sums_keep_order(a, @high.ratio(), b, other.high.ratio())
+    order.is_transitive(result.low.ratio(), @low.ratio().plus(other.low.ratio()), a.plus(b))
+    order.is_transitive(a.plus(b), @high.ratio().plus(other.high.ratio()), result.high.ratio())
+  }
+
   Interval { low: @low.plus(other.low), high: @high.plus(other.high) }
 }
 
 // `inputs` has an interval for each of the formula's references. It fails if a divisor may be zero.
 pub fn of_expression(expression: Expression, inputs: [Interval]) -> Interval fails DivisionByZero {
+  claim every numbers: List<Ratio> {
+    if succeeds and have_each(inputs, numbers) {
+      expression.meaning(numbers) is some(exact) and result.has(exact)
+    }
+  }
+
   match expression {
     :number(figure) => Interval.just(figure.fraction())
     :reference(at) => inputs[at]
-    :negated(inner) => {
-      found = of_expression(inner, inputs)
-      Interval { low: found.high.negated(), high: found.low.negated() }
-    }
+    :negated(inner) => of_expression(inner, inputs).negated()
     :chain(first, steps) => {
       var so_far = of_expression(first, inputs)
-      for step in steps {
+      for at, step in steps {
+        invariant every numbers: List<Ratio> {
+          if have_each(inputs, numbers) {
+            first.meaning(numbers) is some(start)
+              and formula.after_steps(start, steps, at, numbers) is some(exact)
+              and so_far.has(exact)
+          }
+        }
+
         so_far = apply(so_far, step.operator, of_expression(step.operand, inputs))
       }
 
       so_far
     }
-    :rounded(inner, rounding) => {
-      found = of_expression(inner, inputs)
-      spanning(formula.round(found.low, rounding), formula.round(found.high, rounding))
+    :rounded(inner, rounding) => of_expression(inner, inputs).rounded(rounding)
+  }
+}
+
+fn Interval.negated(self) -> Interval {
+  claim every number: Ratio {
+    if @has(number) { result.has(number.negated()) }
+  }
+
+  Interval { low: @high.negated(), high: @low.negated() }
+}
+
+fn Interval.rounded(self, rounding: Rounding) -> Interval {
+  claim every number: Ratio {
+    if succeeds and @has(number) {
+      rounding.meaning(number) is some(exact) and result.has(exact)
+    }
+  } by {
+    order.rounding_stays_between(rounding, @low.ratio(), number, @high.ratio())
+    if rounding.meaning(@low.ratio()) is some(a)
+        and rounding.meaning(number) is some(exact)
+        and rounding.meaning(@high.ratio()) is some(b) {
+      has_all_between(result, a, exact, b)
     }
   }
+
+  spanning(formula.round(@low, rounding), formula.round(@high, rounding))
 }
 
 // While one operand stays put, each operator only rises or only falls with the other, unless a
 // divisor passes through zero. So its least and greatest are among those at the operands' ends.
 fn apply(left: Interval, operator: Operator, right: Interval) -> Interval {
-  if operator is :divided_by and right.has_zero() { fail DivisionByZero {} }
-  at_low = apply_to_number(left.low, operator, right)
-  at_high = apply_to_number(left.high, operator, right)
-  Interval {
-    low: if at_high.low.is_below(at_low.low) { at_high.low } else { at_low.low },
-    high: if at_low.high.is_below(at_high.high) { at_high.high } else { at_low.high },
+  claim every a: Ratio, b: Ratio {
+    if succeeds and left.has(a) and right.has(b) {
+      operator.meaning(a, b) is some(exact) and result.has(exact)
+    }
+  } by {
+    order.left_stays_between(operator, left.low.ratio(), a, left.high.ratio(), b)
+    if operator.meaning(left.low.ratio(), b) is some(first)
+        and operator.meaning(a, b) is some(exact)
+        and operator.meaning(left.high.ratio(), b) is some(last) {
+      has_all_between(result, first, exact, last)
+    }
   }
+
+  joined(apply_to_number(left.low, operator, right), apply_to_number(left.high, operator, right))
 }
 
 fn apply_to_number(left: Fraction, operator: Operator, right: Interval) -> Interval {
+  claim every number: Ratio {
+    if succeeds and right.has(number) {
+      operator.meaning(left.ratio(), number) is some(exact) and result.has(exact)
+    }
+  } by {
+    order.right_stays_between(operator, left.ratio(), right.low.ratio(), number, right.high.ratio())
+    if operator.meaning(left.ratio(), right.low.ratio()) is some(first)
+        and operator.meaning(left.ratio(), number) is some(exact)
+        and operator.meaning(left.ratio(), right.high.ratio()) is some(last) {
+      has_all_between(result, first, exact, last)
+    }
+  }
+
+  if operator is :divided_by and right.has_zero() { fail DivisionByZero {} }
   spanning(formula.apply(left, operator, right.low), formula.apply(left, operator, right.high))
 }
 
-fn spanning(take a: Fraction, take b: Fraction) -> Interval {
-  if b.is_below(a) { Interval { low: b, high: a } } else { Interval { low: a, high: b } }
+fn spanning(a: Fraction, b: Fraction) -> Interval {
+  claim every number: Ratio {
+    if a.is_exactly(number) or b.is_exactly(number) { result.has(number) }
+  }
+
+  joined(Interval.just(a), Interval.just(b))
+}
+
+fn joined(take a: Interval, take b: Interval) -> Interval {
+  claim every number: Ratio {
+    if a.has(number) or b.has(number) { result.has(number) }
+  } by {
+    order.is_transitive(result.low.ratio(), a.low.ratio(), number)
+    order.is_transitive(result.low.ratio(), b.low.ratio(), number)
+    order.is_transitive(number, a.high.ratio(), result.high.ratio())
+    order.is_transitive(number, b.high.ratio(), result.high.ratio())
+  }
+
+  Interval {
+    low: if b.low.is_below(a.low) { b.low } else { a.low },
+    high: if a.high.is_below(b.high) { b.high } else { a.high },
+  }
+}
+
+proof fn has_all_between(found: Interval, a: Ratio, number: Ratio, b: Ratio) {
+  require found.has(a), found.has(b), order.is_between(a, number, b)
+  claim found.has(number)
+
+  order.is_transitive(found.low.ratio(), a, number)
+  order.is_transitive(found.low.ratio(), b, number)
+  order.is_transitive(number, a, found.high.ratio())
+  order.is_transitive(number, b, found.high.ratio())
 }
 
 fn Interval.has_zero(self) -> Bool { @low.numerator.sign() <= 0 <= @high.numerator.sign() }
 
 // An end whose digits never end is rounded outward, so that no number is left out.
 pub fn Interval.text(self) -> Text {
-  "from {written_out(@low, :floor).text()} to {written_out(@high, :ceiling).text()}"
+  claim every number: Ratio {
+    if @has(number) { says_within(result, number) }
+  }
+
+  low = written_out(@low, :floor).text()
+  high = written_out(@high, :ceiling).text()
+  "from {low} to {high}"
+}
+
+// Whether someone who reads `text` learns of bounds that this number is within.
+pub spec fn says_within(text: [u8], number: Ratio) -> Bool {
+  any low: Text, high: Text {
+    text == "from ".bytes + low.bytes + " to ".bytes + high.bytes
+      and numeral.is_plain(low)
+      and numeral.is_plain(high)
+      and numeral.meaning(low).is_at_most(number)
+      and number.is_at_most(numeral.meaning(high))
+  }
 }
 
 fn written_out(end: Fraction, outward: Round) -> Figure {
+  claim if outward is :floor { result.ratio().is_at_most(end.ratio()) }
+  claim if outward is :ceiling { end.ratio().is_at_most(result.ratio()) }
+  claim if figure.digits_end(end.ratio()) { end.is_exactly(result.ratio()) }
+
   if Figure.exactly(end) is some(exact) { return exact }
-  units = end.times(Fraction.whole(Integer.from_int(10_000))).rounded(outward)
+  scaled = end.times(Fraction.whole(Integer.from_int(10_000)))
+  units = scaled.rounded(outward)
+  spec exact_units = Ratio { top: end.top() * 10_000, bottom: end.bottom() }
+  proof order.is_transitive(units.ratio(), scaled.ratio(), exact_units)
+  proof order.is_transitive(exact_units, scaled.ratio(), units.ratio())
+  prove big.power(10, 4) == 10_000
   Figure { units: units.numerator, places: 4 }
 }

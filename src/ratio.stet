@@ -11,6 +11,10 @@ pub spec fn Ratio.is_same(self, other: Ratio) -> Bool {
 
 pub spec fn Ratio.is_below(self, other: Ratio) -> Bool { @top * other.bottom < other.top * @bottom }
 
+pub spec fn Ratio.is_at_most(self, other: Ratio) -> Bool {
+  @bottom > 0 and other.bottom > 0 and not other.is_below(self)
+}
+
 pub spec fn Ratio.negated(self) -> Ratio { Ratio { top: -@top, bottom: @bottom } }
 
 pub spec fn Ratio.plus(self, other: Ratio) -> Ratio {
