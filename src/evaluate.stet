@@ -82,7 +82,7 @@ pub spec fn are_up_to_date(nodes: [Node], outcomes: [Outcome]) -> Bool {
   outcomes.size == nodes.size and every at, node in nodes { is_up_to_date(at, node, outcomes) }
 }
 
-spec fn is_up_to_date(at: Size, node: Node, outcomes: [Outcome]) -> Bool {
+pub spec fn is_up_to_date(at: Size, node: Node, outcomes: [Outcome]) -> Bool {
   match node {
     :missing => outcomes[at] is :missing(_)
       and every gap: Size { outcomes[at].waits_for(gap) == (gap == at) }
@@ -116,8 +116,12 @@ spec fn Node.refers_to(self, mark: Size) -> Bool {
   self is :linked(_, inputs) and any group in inputs { group.has(mark) }
 }
 
-spec fn inputs_among(inputs: [List<Size>], outcomes: [Outcome]) -> List<List<Outcome>> {
-  inputs.map(group => group.map(input => outcomes.get(input) else Outcome.error(:inherited)))
+pub spec fn inputs_among(inputs: [List<Size>], outcomes: [Outcome]) -> List<List<Outcome>> {
+  inputs.map(group => group_among(group, outcomes))
+}
+
+pub spec fn group_among(group: [Size], outcomes: [Outcome]) -> List<Outcome> {
+  group.map(input => outcomes.get(input) else Outcome.error(:inherited))
 }
 
 // Take any chain of marks in which each needs the next, however long. If the first has a number,

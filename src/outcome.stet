@@ -55,7 +55,7 @@ pub spec fn Outcome.follows_from(
 }
 
 // The sum of a group whose outcomes are all numbers.
-spec fn exact_total(group: [Outcome]) -> Ratio {
+pub spec fn exact_total(group: [Outcome]) -> Ratio {
   some(:known(last, _)) = group.last() else return Ratio { top: 0, bottom: 1 }
   exact_total(group[..group.size - 1]).plus(last.ratio())
 }
