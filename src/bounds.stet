@@ -21,13 +21,14 @@ pub fn Bounds.text(self) -> Text {
 }
 
 // Whether a run could give these outcomes, once each guess that has a range is replaced by some
-// figure within it.
+// figure within it. A guess that has no range may turn out to be anything.
 spec fn could_come_out(marks: [Mark], nodes: [Node], real: [Outcome]) -> Bool {
   real.size == marks.size and nodes.size == marks.size and every at, mark in marks {
     if mark.range is some(range) {
       is_in_range(real[at], range.value)
     } else {
-      evaluate.is_up_to_date(at, nodes[at], real)
+      (nodes[at] is :linked(formula, _) and formula.has_guess)
+        or evaluate.is_up_to_date(at, nodes[at], real)
     }
   }
 }
