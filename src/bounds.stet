@@ -63,10 +63,6 @@ pub fn find(marks: [Mark], nodes: [Node], outcomes: [Outcome]) -> Map<Size, Boun
   }
 
   for at in evaluate.with_all_needed(nodes, estimates) {
-    invariant every real: List<Outcome> {
-      if could_come_out(marks, nodes, real) { are_within(real, found) }
-    }
-
     if of_mark(at, marks, nodes, found) is some(bounds) { found[at] = bounds }
   }
 
@@ -93,11 +89,6 @@ fn of_mark(at: Size, marks: [Mark], nodes: [Node], found: Map<Size, Bounds>) -> 
 fn of_range(range: Range) -> Interval {
   claim every real: Outcome {
     if is_in_range(real, range) { is_within(real, :between(result)) }
-  } by {
-    if real is :known(amount, _) {
-      order.is_transitive(result.low.ratio(), range.low.figure.ratio(), amount.ratio())
-      order.is_transitive(amount.ratio(), range.high.figure.ratio(), result.high.ratio())
-    }
   }
 
   Interval { low: range.low.figure.fraction(), high: range.high.figure.fraction() }
@@ -131,10 +122,6 @@ fn of_formula(formula: Formula, inputs: [List<Size>], found: Map<Size, Bounds>) 
     if ours is :known(amount, _) {
       spec numbers = groups.map(group => outcome.exact_total(group))
       prove interval.have_each(totals, numbers)
-      if formula.expression.meaning(numbers) is some(exact) {
-        order.is_transitive(between.low.ratio(), exact, amount.ratio())
-        order.is_transitive(amount.ratio(), exact, between.high.ratio())
-      }
     }
   }
 

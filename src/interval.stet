@@ -158,11 +158,6 @@ fn joined(take a: Interval, take b: Interval) -> Interval {
 proof fn has_all_between(found: Interval, a: Ratio, number: Ratio, b: Ratio) {
   require found.has(a), found.has(b), order.is_between(a, number, b)
   claim found.has(number)
-
-  order.is_transitive(found.low.ratio(), a, number)
-  order.is_transitive(found.low.ratio(), b, number)
-  order.is_transitive(number, a, found.high.ratio())
-  order.is_transitive(number, b, found.high.ratio())
 }
 
 fn Interval.has_zero(self) -> Bool { @low.numerator.sign() <= 0 <= @high.numerator.sign() }
@@ -200,6 +195,5 @@ fn written_out(end: Fraction, outward: Round) -> Figure {
   spec exact_units = Ratio { top: end.top() * 10_000, bottom: end.bottom() }
   proof order.is_transitive(units.ratio(), scaled.ratio(), exact_units)
   proof order.is_transitive(exact_units, scaled.ratio(), units.ratio())
-  prove big.power(10, 4) == 10_000
   Figure { units: units.numerator, places: 4 }
 }

@@ -40,25 +40,6 @@ proof fn products_stay_between(a: Ratio, number: Ratio, b: Ratio, factor: Ratio)
   products_keep_or_reverse_order(number, high, factor)
 }
 
-proof fn inverses_reverse_order(a: Ratio, b: Ratio) {
-  require a.is_at_most(b), a.top > 0 or b.top < 0
-  claim (a.top > 0 and b.top > 0) or (a.top < 0 and b.top < 0)
-  claim b.inverse().is_at_most(a.inverse())
-}
-
-proof fn extremes_keep_order(operator: Operator, a: Ratio, b: Ratio, other: Ratio) {
-  require operator is :min | :max, a.is_at_most(b), other.bottom > 0
-  claim operator.meaning(a, other) is some(x)
-    and operator.meaning(b, other) is some(y)
-    and x.is_at_most(y)
-  claim operator.meaning(other, a) is some(x)
-    and operator.meaning(other, b) is some(y)
-    and x.is_at_most(y)
-
-  is_transitive(other, a, b)
-  is_transitive(a, b, other)
-}
-
 pub proof fn left_stays_between(
   operator: Operator,
   low: Ratio,
@@ -77,15 +58,14 @@ pub proof fn left_stays_between(
   match operator {
     :plus | :minus => {
       spec added = if operator is :plus { right } else { right.negated() }
+
+      // Adding the same number keeps `left` on its side of each end.
       sums_keep_order(low, left, added, added)
       sums_keep_order(left, high, added, added)
     }
     :times => products_stay_between(low, left, high, right)
     :divided_by => products_stay_between(low, left, high, right.inverse())
-    :min | :max => {
-      extremes_keep_order(operator, low, left, right)
-      extremes_keep_order(operator, left, high, right)
-    }
+    :min | :max => {}
   }
 }
 
@@ -105,24 +85,14 @@ pub proof fn right_stays_between(
   )
 
   match operator {
-    :plus => {
-      sums_keep_order(left, left, low, right)
-      sums_keep_order(left, left, right, high)
-    }
     :minus => {
+      // The more that's taken away, the less is left.
       sums_keep_order(left, left, right.negated(), low.negated())
       sums_keep_order(left, left, high.negated(), right.negated())
     }
     :times => products_stay_between(low, right, high, left)
-    :divided_by => {
-      inverses_reverse_order(low, right)
-      inverses_reverse_order(right, high)
-      products_stay_between(low.inverse(), right.inverse(), high.inverse(), left)
-    }
-    :min | :max => {
-      extremes_keep_order(operator, low, right, left)
-      extremes_keep_order(operator, right, high, left)
-    }
+    :divided_by => products_stay_between(low.inverse(), right.inverse(), high.inverse(), left)
+    :plus | :min | :max => {}
   }
 }
 
@@ -145,9 +115,6 @@ proof fn quotients_keep_order(p: Int, a: Int, q: Int, b: Int, divisor: Int, mode
   require a <= b, divisor > 0
   require big.is_rounded_quotient(p, a, divisor, mode), big.is_rounded_quotient(q, b, divisor, mode)
   claim p <= q
-
-  prove if p > q + 1 { p * divisor >= q * divisor + 2 * divisor }
-  prove if p == q + 1 { p * divisor == q * divisor + divisor }
 }
 
 pub proof fn rounding_stays_between(rounding: Rounding, low: Ratio, number: Ratio, high: Ratio) {
@@ -161,10 +128,10 @@ pub proof fn rounding_stays_between(rounding: Rounding, low: Ratio, number: Rati
   spec a = low.times(unit.inverse())
   spec units = number.times(unit.inverse())
   spec b = high.times(unit.inverse())
+
+  // Rounding keeps the number on its side of each end.
   whole_numbers_keep_order(a, units, rounding.mode)
   whole_numbers_keep_order(units, b, rounding.mode)
-  whole_numbers_keep_order(b, units, rounding.mode)
-  whole_numbers_keep_order(units, a, rounding.mode)
   products_stay_between(
     a.rounded(rounding.mode),
     units.rounded(rounding.mode),

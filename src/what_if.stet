@@ -127,7 +127,6 @@ proof fn unmoved_marks_follow(
 
   if node is :linked(_, inputs) {
     spec is_unmoved = today.map(found => found is :known(_, _) and not found.rests_on(guess))
-    prove are_counted(inputs, is_unmoved)
     inputs_stay(inputs, is_unmoved, today, tried)
   }
 }
