@@ -19,7 +19,7 @@ None.
    without our being told.
 10. While the real figures lie within their ranges, no result comes out beyond the bounds shown.
 11. `--weigh` gives just the figures that a run would, and never writes.
-12. A range changes no result in the notes, and notes without one do no work for bounds.
+12. A range changes no result in the notes.
 
 ## Other rules that a user would notice
 - The notes are one file. Names and totals don't reach into other files.

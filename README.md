@@ -75,8 +75,8 @@ If all of a result's guesses have ranges, the report gives its bounds. With
 
       line 2: income is ~53,200, from 53,100 to 53,500, resting on tips (line 1)
 
-If any of its guesses has no range, there are no bounds, and a `~` inside a formula never has one.
-Ranges change no result in the notes.
+If any of its guesses has no range, the line says nothing of bounds. A `~` inside a formula never has
+a range. Ranges change no result in the notes.
 
 Bounds follow the formula as it's written. Each operation, total, `min`, `max` or rounding takes the
 least and the greatest that it could give, with each operand anywhere within its own bounds,
@@ -164,8 +164,13 @@ These parts are proved too:
   amounts are totaled has just those that some total counts. Putting these in the report is only tested.
 - Notes are refused if a mark that was read has a number after its `=>`, and is a missing amount or
   just a name that nothing has. That other notes aren't refused is only tested.
+- While the real figures lie within their ranges, no result comes out beyond the bounds that were
+  found for it, whatever the guesses with no range turn out to be. The words `from … to …` for those
+  bounds leave out no number within them. Putting them on the right line is only tested.
+- The figure that `--weigh` finds for a guess at one end follows by the same rules as a run's results,
+  and so does all that it needs. Choosing the guesses and the ends, and printing them, is only tested.
 - The notes are only written by the library's whole-file update, and not if they're refused.
-  The code for a dry run writes no file.
+  The code for a dry run or for `--weigh` writes no file.
 
 The proofs are about runs that finish, and rely on the libraries' own claims.
 
@@ -175,18 +180,25 @@ The proofs are about runs that finish, and rely on the libraries' own claims.
   rule about `error` holds because it's checked.
 - A common factor, which a library finds, divides both parts of its fraction.
 
+`--weigh` checks in the same way that it works out each mark after those that it needs.
+
 **Only tested:**
 - Reading the notes: finding the marks and the starts of lines, and which line each is on; a mark's
-  name, tags, `~` and the place for its result; where each number begins and ends; which operation
+  name, tags, `~`, range and the place for its result; where each number begins and ends; which operation
   or rounding each sign or word means, and their order; a heading's title; which spellings count as
-  the same name; and which numbers and formulas are refused.
+  the same name; and which numbers, ranges and formulas are refused.
 - Finding underlines and headings in fences, and refusing the notes for them.
 - Where a result's commas and minus sign go, and how many zeros it ends with.
-- That `--dry-run` chooses the code for a dry run.
+- Which results have bounds or say `with no bounds`, and that bounds are no wider than described above.
+- How far `--weigh` says that a guess moves a result, and the order of its lines.
+- That `--dry-run` and `--weigh` choose the code that writes nothing.
 - That a second run changes nothing.
 - The report, the messages about mistakes and the exit codes.
 
 The refreshed text, the whole report and the mistakes are compared with a separate, plain model on
-generated notes. Simulations check that a crash, a power cut, a failing disk or a second run at the
-same time leaves the old notes or the new ones. If an editor saves during a run, its version is kept,
-unless it saves in the instant before the refreshed file takes the old one's place.
+generated notes. Bounds are also compared with runs on real figures, and `--weigh` with runs that have
+each guess at each end.
+
+Simulations check that a crash, a power cut, a failing disk or a second run at the same time leaves
+the old notes or the new ones. If an editor saves during a run, its version is kept, unless it saves
+in the instant before the refreshed file takes the old one's place.
