@@ -80,12 +80,7 @@ fn is_well_grouped(whole: Str) -> Bool {
 pub fn Figure.text(self) -> Text {
   claim numeral.is_plain(result) and numeral.meaning(result).is_same(@ratio())
 
-  digits = @units.magnitude.decimal().pad_start(@places + 1, '0')
-  prove numeral.is_digits(digits) and value_of_digits(digits, 10) == @units.magnitude.value() by {
-    spec plain = decimal(@units.magnitude.value())
-    numeral.zeros_before(@places + 1 - plain.char_count(), plain)
-  }
-
+  digits = padded_digits(@units.magnitude, @places)
   point = digits.size - @places
   var end = digits.size
   while end > point and digits[end - 1] == '0' { end -= 1 }
@@ -97,6 +92,34 @@ pub fn Figure.text(self) -> Text {
   proof numeral.meaning_of_parts(text, sign, whole, decimals, "")
   proof numeral.last_zeros_make_no_difference(digits, point, end, decimals)
   text
+}
+
+// Writes any number: in full if its digits end, and otherwise as in 0.6666….
+pub fn text_of(number: Fraction) -> Text {
+  if Figure.exactly(number) is some(figure) { figure.text() } else { cut_short(number) + "…" }
+}
+
+const cut_places = 4
+
+// The sign is the number's own, since the digits that are left may all be zeros.
+fn cut_short(number: Fraction) -> Text {
+  scaled = number.numerator.mul(power_of_ten(cut_places))
+  units = scaled.div_rounded(number.denominator, :down) else panic("a denominator isn't zero")
+  digits = padded_digits(units.magnitude, cut_places)
+  point = digits.size - cut_places
+  sign = if number.numerator.negative { "-" } else { "" }
+  "{sign}{with_commas(digits[..point])}.{digits[point..]}"
+}
+
+// Has enough zeros in front to leave a digit before the point.
+fn padded_digits(units: Nat, places: Size) -> Text {
+  claim result.size > places
+  claim numeral.is_digits(result) and value_of_digits(result, 10) == units.value() by {
+    spec plain = decimal(units.value())
+    numeral.zeros_before(places + 1 - plain.char_count(), plain)
+  }
+
+  units.decimal().pad_start(places + 1, '0')
 }
 
 fn with_commas(digits: Str) -> Text {

@@ -52,3 +52,28 @@ test "what's written reads back as the same number" (units: Int, places: u8) {
   expect figure.fraction() == if text.starts_with("-") { size.negated() } else { size }
   expect Figure.exactly(figure.fraction())?.text() == text
 }
+
+fn shown(top: Int, bottom: Int) -> Text {
+  text_of(Fraction(Integer.from_int(top), Integer.from_int(bottom)))
+}
+
+test "digits that never end are cut after four places" {
+  expect shown(120, 1850) == "0.0648…"
+  expect shown(2, 3) == "0.6666…"
+  expect shown(-2, 3) == "-0.6666…"
+  expect shown(100_000, 3) == "33,333.3333…"
+  expect shown(299_999_999, 300_000) == "999.9999…"
+}
+
+test "a number that's cut keeps its zeros and its minus sign" {
+  expect shown(10, 101) == "0.0990…"
+  expect shown(1, 300_000) == "0.0000…"
+  expect shown(-1, 300_000) == "-0.0000…"
+  expect shown(-300_000_001, 300_000) == "-1,000.0000…"
+}
+
+test "digits that end are all shown" {
+  expect shown(1, 64) == "0.015625"
+  expect shown(-9, 3) == "-3"
+  expect shown(0, 3) == "0"
+}
