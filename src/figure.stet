@@ -101,6 +101,12 @@ pub fn text_of(number: Fraction) -> Text {
 
 const cut_places = 4
 
+// Whether `text` is such as 0.6666…, with no sign. That doesn't say which number it was.
+pub fn is_cut_short(text: Str) -> Bool {
+  digits = text.strip_suffix("…") else return false
+  Figure.read(digits)?.places == cut_places and not digits.ends_with("%")
+}
+
 // The sign is the number's own, since the digits that are left may all be zeros.
 fn cut_short(number: Fraction) -> Text {
   scaled = number.numerator.mul(power_of_ten(cut_places))

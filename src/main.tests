@@ -93,6 +93,21 @@ test "a number that's typed after a missing amount is kept" with scenarios {
   ])
 }
 
+test "a number that's cut short is kept too, but isn't offered as the amount" with scenarios {
+  expect_refusal("\{share => 0.0648…}\n\{part = ? => ~-0.3333…}\n", [
+    "1: nothing is named share, so give that name to its exact amount or formula, "
+      + "or correct the name",
+    "2: part is missing but shows ~-0.3333…, "
+      + "so put its exact amount or formula in place of the ?, or delete that number",
+  ])
+}
+
+test "an amount that's cut short is refused" with scenarios {
+  expect_refusal("Our share is \{share = 0.0648…}, so \{200 * share}.\n", [
+    `1: expected an operator, a #tag or the closing }, but found "…"`,
+  ])
+}
+
 test "a range after a firm amount is refused" with scenarios {
   expect_refusal("Her tips came to \{tips = 950 from 800 to 1,200}, so \{tips * 2}.\n", [
     `1: expected an operator, a #tag or the closing }, but found "from" `

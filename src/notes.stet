@@ -117,8 +117,14 @@ fn number_after_gap(mark: Mark) -> Mistake? {
   claim if is_gap_with_digits(mark) { result is not none }
 
   if mark.formula is not none { return none }
-  problem = "{mark.label()} is missing but shows {try mark.shown_number()}"
-  advice = "put that number in place of the ?, or delete it"
+  number = try mark.shown_number()
+  problem = "{mark.label()} is missing but shows {number}"
+  advice = if number.ends_with("…") {
+    "put its exact amount or formula in place of the ?, or delete that number"
+  } else {
+    "put that number in place of the ?, or delete it"
+  }
+
   Mistake { line: mark.line, message: "{problem}, so {advice}" }
 }
 
@@ -130,8 +136,13 @@ fn Notes.arrow_for_equals(self, mark: Mark) -> Mistake? {
   number = try mark.shown_number()
   if @named.has(syntax.key(name)) { return none }
   tags = if mark.tags.is_empty() { "" } else { " with its tags" }
-  advice = "write \{{name} = {number}}{tags} if that's its amount, or correct the name"
-  Mistake { line: mark.line, message: "nothing is named {name}, so {advice}" }
+  advice = if number.ends_with("…") {
+    "give that name to its exact amount or formula"
+  } else {
+    "write \{{name} = {number}}{tags} if that's its amount"
+  }
+
+  Mistake { line: mark.line, message: "nothing is named {name}, so {advice}, or correct the name" }
 }
 
 spec fn has_digits_after_arrow(mark: Mark) -> Bool {

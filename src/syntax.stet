@@ -130,7 +130,8 @@ fn read_result(edit input: Scanner, offset: Size) -> Slot {
     return Slot { start: offset + input.offset(), shown, lead: " " }
   }
 
-  is_number = Figure.read(shown.trim_prefix("~").trim_prefix("-")) is not none
+  size = shown.trim_prefix("~").trim_prefix("-")
+  is_number = Figure.read(size) is not none or figure.is_cut_short(size)
   if not (is_number or shown is "?" | "error") {
     fail input.error("only the result goes after =>, so put tags before it and words outside")
   }

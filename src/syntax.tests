@@ -148,11 +148,28 @@ test "words after => are refused, since they would be overwritten" {
 }
 
 test "a word is refused on either side of any result, however it's joined on" {
-  result = each("5", "~-1,200.50", "?", "error")
+  result = each("5", "~-1,200.50", "0.3333…", "?", "error")
   (gap, word) = (each("", " ", "\n", ", "), each("x", "dollars", "é", "(est.)", "!", "#b", "$"))
   shown = each("{result}{gap}{word}", "{word}{gap}{result}")
   expect complaint("a => {shown}")
     == "only the result goes after =>, so put tags before it and words outside"
+}
+
+test "an old result may have been cut short" {
+  shown = each("", "~") + each("", "-") + each("0.0000…", "0.0648…", "33,333.3333…")
+  expect read_mark("a => {shown} ", 0).slot == Slot { start: 5, shown, lead: "" }
+}
+
+test "any other … after => may be our own, and is refused" {
+  shown = each("…", "?…", "error…", "5…", "0.333…", "0.33333…", "3.33%…", "0.3333……", "0.3333 …")
+  expect complaint("a => {each(shown, shown.replace("…", "..."))}")
+    == "only the result goes after =>, so put tags before it and words outside"
+}
+
+test "an amount, a range or a formula that's written with … is refused" {
+  mark = each("_", "~_", "-_ #a", "2 * _", "round(b to _)", "~1 from _ to 2", "~0 from 0 to _")
+  expect complaint("a = " + mark.replace("_", "0.3333")) is none
+  expect complaint("a = " + mark.replace("_", "0.3333…")) is not none
 }
 
 test "a mark with a slip in it is refused" {
