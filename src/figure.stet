@@ -94,8 +94,28 @@ pub fn Figure.text(self) -> Text {
   text
 }
 
+// Whether `text` is all of the number's digits, or if they never end, the first of them and a ….
+pub spec fn shows(text: [u8], number: Ratio) -> Bool {
+  if digits_end(number) {
+    return numeral.is_plain(text) and numeral.meaning(text).is_same(number)
+  }
+
+  text.strip_suffix("…") is some(digits) and are_first_digits(digits, number)
+}
+
+// Whether `text` is the number as far as its fourth decimal place, with its sign.
+spec fn are_first_digits(text: [u8], number: Ratio) -> Bool {
+  written = numeral.meaning(text)
+  numeral.is_plain(text)
+    and text.starts_with("-") == (number.top < 0)
+    and written.bottom == 10_000
+    and big.is_rounded_quotient(written.top, number.top * 10_000, number.bottom, :down)
+}
+
 // Writes any number: in full if its digits end, and otherwise as in 0.6666….
 pub fn text_of(number: Fraction) -> Text {
+  claim shows(result, number.ratio())
+
   if Figure.exactly(number) is some(figure) { figure.text() } else { cut_short(number) + "…" }
 }
 

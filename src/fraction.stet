@@ -1,5 +1,5 @@
-// Exact arithmetic on numbers of any size. A formula is worked out in fractions, so that a division
-// in the middle of it loses nothing.
+// Exact arithmetic on numbers of any size. Results are worked out and kept as fractions, so that a
+// division loses nothing.
 //
 // The claims compare fractions by cross-multiplying: a/b equals c/d when a * d == c * b.
 import big { Integer }

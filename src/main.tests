@@ -244,6 +244,109 @@ test "bounds stay exact, and it's no mistake to have none" with scenarios {
   })
 }
 
+// Expects this report and no mistake, and that a second run changes nothing.
+fn expect_report(text: Str, stdout: Str) {
+  with_notes(text, () => {
+    expect run_command("notes") == CommandResult { stdout }
+    saved = read_file("notes")
+    again = run_command("notes")
+    expect again.exit_code == 0 and again.stdout.starts_with("No result changed.\n")
+    expect read_file("notes") == saved
+  })
+}
+
+test "a share that doesn't divide evenly is no mistake" with scenarios {
+  text = printed([
+    `The office is {office = 120} of our {house = 1,850} square feet, or {share = office / house => error}.`,
+    `Water cost {water = 200}, so we claim {round(water * share) => error}.`,
+  ])
+
+  expect_report(text, printed([
+    `Changed:`,
+    `  line 1: share is 0.0648… (was error)`,
+    `  line 2: {round(water * share)} is 13 (was error)`,
+  ]))
+}
+
+test "digits that never end are cut after four places" with scenarios {
+  text = printed([
+    `{a = 2 / 3} {b = -2 / 3} {c = 10 / 101}`,
+    `{d = 1 / 300,000} {e = -1 / 300,000} {f = 1 / 64} {g = 10,000 / 7}`,
+  ])
+
+  expect_report(text, printed([
+    `Changed:`,
+    `  line 1: a is 0.6666… (new)`,
+    `  line 1: b is -0.6666… (new)`,
+    `  line 1: c is 0.0990… (new)`,
+    `  line 2: d is 0.0000… (new)`,
+    `  line 2: e is -0.0000… (new)`,
+    `  line 2: f is 0.015625 (new)`,
+    `  line 2: g is 1,428.5714… (new)`,
+  ]))
+}
+
+test "a third of a guess can be totaled" with scenarios {
+  text = printed([
+    `The cabin should fetch {price = ~100,000}, and our third is {ours = price / 3 #gain}.`,
+    `With {500 #gain} from shares, that makes {gains = sum(#gain)}.`,
+  ])
+
+  expect_report(text, printed([
+    `Changed:`,
+    `  line 1: ours is ~33,333.3333… (new)`,
+    `  line 2: gains is ~33,833.3333… (new)`,
+    "",
+    `Guesses:`,
+    `  line 1: price = ~100,000`,
+    "",
+    `Results that rest on guesses:`,
+    `  line 1: ours is ~33,333.3333…, resting on price (line 1)`,
+    `  line 2: gains is ~33,833.3333…, resting on price (line 1)`,
+  ]))
+}
+
+test "a result that's cut short has the usual bounds" with scenarios {
+  text = printed([`{people = ~6 from 3 to 7} pay {each = 100 / people}.`])
+
+  expect_report(text, printed([
+    `Changed:`,
+    `  line 1: each is ~16.6666… (new)`,
+    "",
+    `Guesses:`,
+    `  line 1: people = ~6 from 3 to 7`,
+    "",
+    `Results that rest on guesses:`,
+    `  line 1: each is ~16.6666…, from 14.2857 to 33.3334, resting on people (line 1)`,
+  ]))
+}
+
+test "a result that's cut short hides no error and no missing amount" with scenarios {
+  text = printed([
+    `{third = 1 / 3}, again {third}, and {none = 5 / 0}.`,
+    `{bonus = ?} gives {part = bonus * third}.`,
+  ])
+
+  stdout = printed([
+    `Changed:`,
+    `  line 1: third is 0.3333… (new)`,
+    `  line 1: {third} is 0.3333… (new)`,
+    `  line 1: none is error (new)`,
+    `  line 2: part is ? (new)`,
+    "",
+    `Missing amounts:`,
+    `  line 2: bonus`,
+    "",
+    `Results that wait for missing amounts:`,
+    `  line 2: part needs bonus (line 2)`,
+  ])
+
+  with_notes(text, () => {
+    stderr = "notes:1: can't work out none: it divides by zero\n"
+    expect run_command("notes") == CommandResult { exit_code: 1, stdout, stderr }
+  })
+}
+
 // Expects this of --weigh, with or without --dry-run, and that the notes are left as they were.
 fn expect_weighing(text: Str, name: Str, expected: CommandResult) {
   with_notes(text, () => {
@@ -283,6 +386,19 @@ test "a guess that can break a result comes first, and mistakes are still printe
     ]),
     stderr: "notes:3: can't work out other: nothing is named typo\n",
   })
+}
+
+test "an end that doesn't divide evenly is weighed like any other" with scenarios {
+  text =
+    printed([`{bill = ~100 from 90 to 120}`, `{people = ~4 from 3 to 5}`, `{each = bill / people}`])
+
+  stdout = printed([
+    `each is ~25, from 18 to 40`,
+    `  line 2: people moves it by 13.3333…, giving ~33.3333… at 3 and ~20 at 5`,
+    `  line 1: bill moves it by 7.50, giving ~22.50 at 90 and ~30 at 120`,
+  ])
+
+  expect_weighing(text, "each", CommandResult { stdout })
 }
 
 const owing = `{tips = ~900 from 800 to 1,200} {bonus = ?} {owed = tips + bonus => 5}`

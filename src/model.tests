@@ -180,12 +180,16 @@ fn rounded(function: Str, number: Ratio, cents: Int) -> Ratio {
   Ratio { ..of_cents(0), top: size.mul_int(cents * number.top.sign()) }
 }
 
-// Long division, which gives up on digits that don't end.
-fn digits(number: Ratio) -> Text? {
+// Long division, which goes back to four places if the digits don't end.
+fn digits(number: Ratio) -> Text {
   whole = divide(number.top.abs(), number.bottom)
   var rest = whole.remainder, decimals = ""
   while not rest.is_zero() {
-    if decimals.size > number.bottom.magnitude.bit_length() { return none }
+    if decimals.size > number.bottom.magnitude.bit_length() + 4 {
+      decimals = "{decimals[..4]}…"
+      break
+    }
+
     next = divide(rest.mul_int(10), number.bottom)
     decimals.add("{next.quotient}")
     rest = next.remainder
@@ -281,7 +285,7 @@ fn value_of(entries: [Entry], at: Int, path: List<Int>) -> Value {
 
   if values.any((_, value) => value is :missing) { return :missing }
   (number, is_guess) = number_of(entries, at, term, values) catch _ { return :error }
-  if digits(number) is none { :error } else { :number(number, is_guess) }
+  :number(number, is_guess)
 }
 
 // An amount is a number with one minus sign at most.
@@ -301,7 +305,7 @@ fn expected_result(entries: [Entry], at: Int) -> Text? {
   }
 
   match value_of(entries, at, []) {
-    :number(number, is_guess) => (if is_guess { "~" } else { "" }) + (try digits(number))
+    :number(number, is_guess) => (if is_guess { "~" } else { "" }) + digits(number)
     :missing => "?"
     :error => "error"
   }
@@ -408,11 +412,10 @@ fn ends_of_pair(left: (Ratio, Ratio), operator: Str, right: (Ratio, Ratio)) -> (
 }
 
 fn bound(number: Ratio, is_upper: Bool) -> Text {
-  if digits(number) is some(exact) { return exact }
+  if not digits(number).ends_with("…") { return digits(number) }
   toward_zero = divide(number.top.mul_int(10_000), number.bottom).quotient
   step = if is_upper == number.top.negative { 0 } else { number.top.sign() }
   digits(Ratio { top: toward_zero.add_int(step), bottom: Integer.from_int(10_000) })
-    else panic("it has four places")
 }
 
 // What follows the result of an entry that rests on a guess.
@@ -498,9 +501,8 @@ fn mistake_in(entries: [Entry], at: Int) -> Text? {
   if needs_of(entries, at).has(at) { return "it depends on itself" }
   values = Map.of(inputs_of(entries, at), input => (input, value_of(entries, input, [])))
   if values.any((_, value) => value is :missing | :error) { return none }
-  (number, _) = number_of(entries, at, term, values) catch _ { return "it divides by zero" }
-  if digits(number) is not none { return none }
-  "its digits never end, so say how to round it, as in round(… to 0.01)"
+  _ = number_of(entries, at, term, values) catch _ { return "it divides by zero" }
+  none
 }
 
 fn expected_mistakes(entries: [Entry]) -> List<Text> {
@@ -689,6 +691,14 @@ fn ratio_in(text: Str) -> Ratio {
   Ratio { top, bottom: Integer.from_int(10).pow(decimals?.size else 0) }
 }
 
+// The number that a run showed for the entry at `at`. The model has the digits behind a ….
+fn ratio_shown(entries: [Entry], at: Int, shown: Str) -> Ratio {
+  if not shown.ends_with("…") { return ratio_in(shown) }
+  :number(number, _) = value_of(entries, at, []) else panic("the model has no number for {shown}")
+  expect digits(number) == shown.trim_prefix("~")
+  number
+}
+
 fn text_between(text: Str, start: Str, end: Str) -> Text? {
   (try text.cut_text(start).1).cut_text(end).0
 }
@@ -712,9 +722,9 @@ test "no real figures within their ranges give a result beyond its bounds" (seed
       (low, some(high)) = (estimate.cut_text(", from ").1 else continue).cut_text(" to ")
         else panic("bounds have two ends")
       shown = text_between(lines[at].cut_text("n{at} =").1 else "", "=> ", "}") else ""
-      if shown == "error" { continue }  // Its digits never end.
-      expect not is_less(ratio_in(shown), ratio_in(low))
-      expect not is_less(ratio_in(high), ratio_in(shown))
+      number = ratio_shown(real, at, shown)
+      expect not is_less(number, ratio_in(low))
+      expect not is_less(ratio_in(high), number)
     }
   }
 }
@@ -730,10 +740,10 @@ data Weighing { rank: Int, move: Ratio = of_cents(0), remark: Text }
 
 fn expected_weighing(entries: [Entry], at: Int, guess: Int) -> Weighing {
   (low, high) = entries[guess].range else return Weighing { rank: 2, remark: "has no range" }
-  [at_low, at_high] = [low, high].map(end => {
+  [(at_low, with_low), (at_high, with_high)] = [low, high].map(end => {
     var tried = copy entries
     tried[guess].term = :guess(:cents(end))
-    result_of_run(tried, at)
+    (result_of_run(tried, at), tried)
   }) else panic("a range has two ends")
 
   giving = "giving {at_low} at {money(low)} and {at_high} at {money(high)}"
@@ -741,13 +751,14 @@ fn expected_weighing(entries: [Entry], at: Int, guess: Int) -> Weighing {
     return Weighing { rank: 0, remark: "can break it, {giving}" }
   }
 
-  figures = [at_low, at_high, result_of_run(entries, at)].map(shown => ratio_in(shown))
+  today = ratio_shown(entries, at, result_of_run(entries, at))
+  figures = [ratio_shown(with_low, at, at_low), ratio_shown(with_high, at, at_high), today]
   var move = of_cents(0)
   for a in figures {
     for b in figures { move = arithmetic(move, "max", arithmetic(a, "-", b)) }
   }
 
-  Weighing { rank: 1, move, remark: "moves it by {digits(move) else "?"}, {giving}" }
+  Weighing { rank: 1, move, remark: "moves it by {digits(move)}, {giving}" }
 }
 
 fn expected_weighings(entries: [Entry], at: Int) -> Text {

@@ -1,18 +1,17 @@
 // What one mark comes to, given what its inputs came to. Marks are named by their positions.
 import big { Integer }
-import ./figure { Figure, digits_end }
+import ./figure
 import ./formula { Formula, are_exactly }
 import ./fraction { Fraction }
-import ./numeral
 import ./ratio { Ratio }
 
 // Only a known outcome holds a number, so there's no zero to mistake for a missing amount.
 pub type Outcome =
-  | known(Figure, guesses: Set<Size>)  // The marks with a ~ that it rests on.
-  | missing(gaps: Set<Size>)           // The marks with a ? that it's waiting for.
+  | known(Fraction, guesses: Set<Size>)  // The marks with a ~ that it rests on.
+  | missing(gaps: Set<Size>)             // The marks with a ? that it's waiting for.
   | error(Problem)
 
-pub type Problem = unresolved(List<Text>) | circular | division_by_zero | endless | inherited
+pub type Problem = unresolved(List<Text>) | circular | division_by_zero | inherited
 
 pub spec fn Outcome.rests_on(self, guess: Size) -> Bool {
   self is :known(_, guesses) and guesses.has(guess)
@@ -45,7 +44,6 @@ pub spec fn Outcome.follows_from(
 
   exact = formula.expression.meaning(inputs.map(group => exact_total(group)))
     else return self is :error(:division_by_zero)
-  if not digits_end(exact) { return self is :error(:endless) }
   self is :known(number, _) and number.ratio().is_same(exact) and every guess: Size {
     @rests_on(guess)
       == ((guess == at and formula.has_guess) or any group in inputs {
@@ -63,12 +61,10 @@ pub spec fn exact_total(group: [Outcome]) -> Ratio {
 // Whether someone who reads `text` learns this outcome.
 pub spec fn Outcome.is_shown_by(self, text: [u8]) -> Bool {
   match self {
-    :known(figure, _) => {
+    :known(number, _) => {
       is_marked = any guess: Size { @rests_on(guess) }
-      number = text.strip_prefix("~") else text
-      text.starts_with("~") == is_marked
-        and numeral.is_plain(number)
-        and numeral.meaning(number).is_same(figure.ratio())
+      digits = text.strip_prefix("~") else text
+      text.starts_with("~") == is_marked and figure.shows(digits, number.ratio())
     }
     :missing(_) => text == "?"
     :error(_) => text == "error"
@@ -82,13 +78,18 @@ pub fn Outcome.is_estimate(self) -> Bool { self is :known(_, guesses) and not gu
 pub fn Outcome.text(self) -> Text {
   claim @is_shown_by(result)
   claim match self {
-    :known(figure, guesses) => result == (if guesses.is_empty() { "" } else { "~" }) + figure.text()
+    :known(number, guesses) =>
+      result == (if guesses.is_empty() { "" } else { "~" }) + figure.text_of(number)
     :missing(_) => result == "?"
     :error(_) => result == "error"
   }
 
   match self {
-    :known(figure, guesses) => if guesses.is_empty() { figure.text() } else { "~" + figure.text() }
+    :known(number, guesses) => if guesses.is_empty() {
+      figure.text_of(number)
+    } else {
+      "~" + figure.text_of(number)
+    }
     :missing(_) => "?"
     :error(_) => "error"
   }
@@ -115,16 +116,9 @@ pub fn work_out(at: Size, formula: Formula, inputs: [List<Outcome>]) -> Outcome 
   spec numbers = inputs.map(group => exact_total(group))
   prove are_exactly(values, numbers)
   value = formula.expression.value(values) catch _ { return :error(:division_by_zero) }
-  proof if formula.expression.meaning(numbers) is some(exact) { same_figures(value.ratio(), exact) }
-  figure = Figure.exactly(value) else return :error(:endless)
   var guesses = guesses_in(inputs)
   if formula.has_guess { _ = guesses.add(at) }
-  :known(figure, guesses)
-}
-
-proof fn same_figures(a: Ratio, b: Ratio) {
-  require a.is_same(b)
-  claim every figure: Figure { figure.ratio().is_same(a) == figure.ratio().is_same(b) }
+  :known(value, guesses)
 }
 
 fn total(group: [Outcome]) -> Fraction {
@@ -132,13 +126,12 @@ fn total(group: [Outcome]) -> Fraction {
 
   var sum = Fraction.whole(Integer.from_int(0))
   for at, input in group {
-    :known(figure, _) = input else panic("only numbers are added up")
-    amount = figure.fraction()
+    :known(amount, _) = input else panic("only numbers are added up")
     spec exact = exact_total(group[..at])
     spec added = sum.ratio().plus(amount.ratio())
-    proof ratio.same_sums(sum.ratio(), amount.ratio(), exact, figure.ratio())
+    proof ratio.same_sums(sum.ratio(), amount.ratio(), exact, amount.ratio())
     sum = sum.plus(amount)
-    proof ratio.same_is_transitive(sum.ratio(), added, exact.plus(figure.ratio()))
+    proof ratio.same_is_transitive(sum.ratio(), added, exact.plus(amount.ratio()))
   }
 
   sum

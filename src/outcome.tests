@@ -2,7 +2,7 @@ import ./figure { Figure }
 import ./syntax
 
 fn amount(text: Str, guesses: [Size] = []) -> Outcome {
-  :known(Figure.read(text) else panic("that's a number"), Set.of(guesses))
+  :known(Figure.read(text)?.fraction() else panic("that's a number"), Set.of(guesses))
 }
 
 // Works out a formula as mark 9.
@@ -34,7 +34,13 @@ test "a formula that waits for a missing amount isn't tried yet" {
   expect outcome_of("a / 0", [[:missing(Set.of([1]))]]) == :missing(Set.of([1]))
 }
 
-test "a result that can't be written exactly is an error" {
-  expect outcome_of("a / 3", [[amount("100")]]) == :error(:endless)
+test "a result whose digits never end is passed on exactly" {
+  third = outcome_of("a / 3", [[amount("100")]])
+  expect third.text() == "33.3333…"
+  expect outcome_of("a * 3", [[third]]).text() == "100"
+  expect outcome_of("a", [[third, third, third]]).text() == "100"
+}
+
+test "a division by zero is an error" {
   expect outcome_of("3 / a", [[amount("0.00")]]) == :error(:division_by_zero)
 }

@@ -43,6 +43,28 @@ test "a gain that turns into a loss is a change" {
   expect refresh(`{a = 0 - 5 => 5}`).summary == "Changed:\n  line 1: a is -5 (was 5)\n"
 }
 
+test "what needs a result uses all of its digits, and has a … only if its own never end" {
+  (formula, shown) = each(
+    ("third", "0.3333…"),
+    ("third * 1,000,000", "333,333.3333…"),
+    ("third * 3", "1"),
+    ("third - third", "0"),
+    ("third - 0.3333", "0.0000…"),
+    ("1 / (third - 0.3333)", "30,000"),
+    ("sum(#part)", "0.50"),
+    ("min(third, 0.33333)", "0.33333"),
+    ("max(third, 0.33333)", "0.3333…"),
+    ("round_up(third to 0.000001)", "0.333334"),
+  )
+  parts = `{third = 1 / 3 #part => 0.3333…} {1 / 6 #part => 0.1666…}`
+  expect refresh("\{{formula}} {parts}").text == "\{{formula} => {shown}} {parts}"
+}
+
+test "gaining or losing a … is a change" {
+  expect refresh(`{a = 1 / 3 => 0.3333} {b = 3,333 / 10,000 => 0.3333…}`).summary
+    == "Changed:\n  line 1: a is 0.3333… (was 0.3333)\n  line 1: b is 0.3333 (was 0.3333…)\n"
+}
+
 test "notes with nothing to change are left as they are" {
   text = each("", "Just words.\r\n", `{a = 1.0} {a => 1}`)
   expect refresh(text) == Refreshed { text, summary: "No result changed.\n", mistakes: [] }
@@ -54,7 +76,7 @@ test "a mistake is reported where it was made, and no old number survives it" {
     `{a = 1 / 0 => error}`,
     `{a + 1 => error}`,
     `{b = b => error}`,
-    `{1 / 3 => error}`,
+    `{1 / 3 => 0.3333…}`,
     `{c => error}`,
     `{1 + 1 => 2}`,
   ]
@@ -62,7 +84,6 @@ test "a mistake is reported where it was made, and no old number survives it" {
   expect refreshed.mistakes.map(mistake => "{mistake.line} {mistake.message}") == [
     `1 can't work out a: it divides by zero`,
     `3 can't work out b: it depends on itself`,
-    `4 can't work out {1 / 3}: its digits never end, so say how to round it, as in round(… to 0.01)`,
     `5 can't work out {c}: nothing is named c`,
   ]
 }
@@ -120,8 +141,13 @@ test "a guess that shows a result has its range for bounds" {
   expect estimates_in(`{a = ~5% from -$1 to 7% => 3}`) == ["a is ~0.05, from -1 to 0.07"]
 }
 
+test "bounds use all the digits of what they need, and have no …" {
+  text = `{a = ~1 from 0 to 2} {third = 1 / 3} {b = a * third} {c = b * 3}`
+  expect estimates_in(text) == ["b is ~0.3333…, from 0 to 0.6667", "c is ~1, from 0 to 2"]
+}
+
 test "a result with no number has no bounds, and doesn't spoil the others'" {
-  text = `{a = ~1 from 0 to 3} {a + b} {b = ?} {a / 3} {a + typo} {c = c + a} {d = a * 2}`
+  text = `{a = ~1 from 0 to 3} {a + b} {b = ?} {a / 0} {a + typo} {c = c + a} {d = a * 2}`
   expect estimates_in(text) == ["d is ~2, from 0 to 6"]
 }
 
@@ -131,8 +157,9 @@ test "a pasted control character stays in the notes, but doesn't reach the termi
   expect refreshed.summary == "Changed:\n  line 2: \{sum(#a in \"A\u{fffd}[8m\")} is 1 (new)\n"
 }
 
-const sample = "# Ann é\r\n\\\{ \{a = ~$1,200.5 #t} \{? #u} \{~5 from -1 to 9}\n"
-  + `## B {c = round(a / 3 to 0.01) - min(-2, 5%) => ~1} {sum(#t in "Ann é" / "B") + sum(#u here)}`
+const sample =
+  "# Ann é\r\n\\\{ \{a = ~$1,200.5 #t} \{? #u} \{~5 from -1 to 9} \{-2 / 3 => -0.6666…}\n"
+    + `## B {c = round(a / 3 to 0.01) - min(-2, 5%) => ~1} {sum(#t in "Ann é" / "B") + sum(#u here)}`
 
 const slips: List<Text> = [
   "",

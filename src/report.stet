@@ -149,7 +149,6 @@ fn explanations(problem: Problem) -> List<Text> {
     :unresolved(reasons) => reasons
     :circular => ["it depends on itself"]
     :division_by_zero => ["it divides by zero"]
-    :endless => ["its digits never end, so say how to round it, as in round(… to 0.01)"]
     :inherited => []
   }
 }

@@ -1,7 +1,8 @@
 // Says how far each guess could move one result. Nothing here touches a file.
 import ./bounds
 import ./evaluate
-import ./figure { Figure }
+import ./figure
+import ./fraction { Fraction }
 import ./links
 import ./mark { Range }
 import ./notes { Unreadable }
@@ -12,7 +13,7 @@ import ./what_if
 
 pub data UnknownName { name: Text }
 
-type Weight = breaks | moves(Figure) | no_range
+type Weight = breaks | moves(Fraction) | no_range
 
 data Line { weight: Weight, text: Text }
 
@@ -33,12 +34,13 @@ pub fn weigh(text: Str, name: Str) -> Report fails Unreadable | UnknownName {
     start = "  line {marks[guess].line}: {marks[guess].label()}"
     Range { low, high } = marks[guess].range
       else return Line { weight: :no_range, text: "{start} has no range\n" }
-    at_low = what_if.outcome_of(goal, steps, nodes, outcomes, guess, low.figure)
-    at_high = what_if.outcome_of(goal, steps, nodes, outcomes, guess, high.figure)
+    at_low = what_if.outcome_of(goal, steps, nodes, outcomes, guess, low.figure.fraction())
+    at_high = what_if.outcome_of(goal, steps, nodes, outcomes, guess, high.figure.fraction())
     giving = "giving {at_low.text()} at {low.source} and {at_high.text()} at {high.source}"
     distance = move(today, at_low, at_high)
       else return Line { weight: :breaks, text: "{start} can break it, {giving}\n" }
-    Line { weight: :moves(distance), text: "{start} moves it by {distance.text()}, {giving}\n" }
+    shown = figure.text_of(distance)
+    Line { weight: :moves(distance), text: "{start} moves it by {shown}, {giving}\n" }
   })
 
   lines.sort_with((a, b) => comes_before(a.weight, b.weight))
@@ -46,13 +48,12 @@ pub fn weigh(text: Str, name: Str) -> Report fails Unreadable | UnknownName {
 }
 
 // Today's figure counts too, since a result may peak between the ends. This is none for an error.
-fn move(today: Figure, at_low: Outcome, at_high: Outcome) -> Figure? {
+fn move(today: Fraction, at_low: Outcome, at_high: Outcome) -> Fraction? {
   :known(first, _) = at_low else return none
   :known(second, _) = at_high else return none
   var figures = [today, first, second]
   figures.sort_with((a, b) => a.is_below(b))
-  Figure.exactly(figures[2].fraction().minus(figures[0].fraction()))
-    else panic("the difference of two decimals is a decimal")
+  figures[2].minus(figures[0])
 }
 
 fn comes_before(a: Weight, b: Weight) -> Bool {

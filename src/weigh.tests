@@ -24,11 +24,33 @@ test "a guess that's used twice is at the same end both times" {
     == ["c is ~0, from -4 to 4", "a moves it by 0, giving ~0 at 8 and ~0 at 12"]
 }
 
-test "digits that never end break a result, even on the way to it, but are no mistake" {
+test "digits that never end break nothing on the way to a result, and are no mistake" {
   text = `{people = ~4 from 3 to 5} {each = 100 / people} {all = each * 3}`
   expect weighed(text, "all")
-    == ["all is ~75, from 60 to 100", "people can break it, giving error at 3 and ~60 at 5"]
+    == ["all is ~75, from 60 to 100", "people moves it by 40, giving ~100 at 3 and ~60 at 5"]
   expect weigh(text, "all").mistakes.is_empty()
+}
+
+test "a division by zero breaks a result, even on the way to it, but is no mistake" {
+  text = `{people = ~4 from 0 to 5} {each = 100 / people} {all = each * 3}`
+  expect weighed(text, "all")
+    == ["all is ~75, with no bounds", "people can break it, giving error at 0 and ~60 at 5"]
+  expect weigh(text, "all").mistakes.is_empty()
+}
+
+test "a move has a … only if its own digits never end" {
+  expect weighed(`{a = ~2 from 1 to 4} {b = a / 3}`, "b") == [
+    "b is ~0.6666…, from 0.3333 to 1.3334",
+    "a moves it by 1, giving ~0.3333… at 1 and ~1.3333… at 4",
+  ]
+}
+
+test "moves that look the same are in order of their exact sizes" {
+  text = `{a = ~0 from 0 to 1} {b = ~0 from -2 to 0} {c = (a + b) / 300,000}`
+  expect weighed(text, "c")[1..] == [
+    "b moves it by 0.0000…, giving ~-0.0000… at -2 and ~0 at 0",
+    "a moves it by 0.0000…, giving ~0 at 0 and ~0.0000… at 1",
+  ]
 }
 
 test "what a result doesn't need can't break it" {
