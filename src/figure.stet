@@ -114,7 +114,8 @@ spec fn are_first_digits(text: [u8], number: Ratio) -> Bool {
 
 // Writes any number: in full if its digits end, and otherwise as in 0.6666….
 pub fn text_of(number: Fraction) -> Text {
-  claim shows(result, number.ratio())
+  claim shows(result, number.ratio()) and not result.starts_with("~")
+  claim result.ends_with("…") == not digits_end(number.ratio())
 
   if Figure.exactly(number) is some(figure) { figure.text() } else { cut_short(number) + "…" }
 }
@@ -129,12 +130,20 @@ pub fn is_cut_short(text: Str) -> Bool {
 
 // The sign is the number's own, since the digits that are left may all be zeros.
 fn cut_short(number: Fraction) -> Text {
+  claim are_first_digits(result, number.ratio())
+
   scaled = number.numerator.mul(power_of_ten(cut_places))
   units = scaled.div_rounded(number.denominator, :down) else panic("a denominator isn't zero")
   digits = padded_digits(units.magnitude, cut_places)
   point = digits.size - cut_places
-  sign = if number.numerator.negative { "-" } else { "" }
-  "{sign}{with_commas(digits[..point])}.{digits[point..]}"
+  sign = if number.numerator.sign() < 0 { "-" } else { "" }
+  whole = with_commas(digits[..point])
+  text = "{sign}{whole}.{digits[point..]}"
+  proof numeral.meaning_of_parts(text, sign, whole, digits[point..], "")
+  prove digits[..point] + digits[point..] == digits
+  prove text.starts_with("-") == (sign == "-")
+  prove numeral.meaning(text).top == units.value()
+  text
 }
 
 // Has enough zeros in front to leave a digit before the point.

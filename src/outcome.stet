@@ -84,11 +84,14 @@ pub fn Outcome.text(self) -> Text {
     :error(_) => result == "error"
   }
 
+  // A number that's cut short never passes for an exact one, nor the other way round.
+  claim result.ends_with("…")
+    == (self is :known(number, _) and not figure.digits_end(number.ratio()))
+
   match self {
-    :known(number, guesses) => if guesses.is_empty() {
-      figure.text_of(number)
-    } else {
-      "~" + figure.text_of(number)
+    :known(number, guesses) => {
+      digits = figure.text_of(number)
+      if guesses.is_empty() { digits } else { "~" + digits }
     }
     :missing(_) => "?"
     :error(_) => "error"
