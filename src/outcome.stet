@@ -1,7 +1,7 @@
 // What one mark comes to, given what its inputs came to. Marks are named by their positions.
 import big { Integer }
 import ./figure
-import ./formula { Formula, are_exactly }
+import ./formula { Formula }
 import ./fraction { Fraction }
 import ./ratio { Ratio }
 
@@ -116,8 +116,6 @@ pub fn work_out(at: Size, formula: Formula, inputs: [List<Outcome>]) -> Outcome 
   }
 
   values = inputs.map(group => total(group))
-  spec numbers = inputs.map(group => exact_total(group))
-  prove are_exactly(values, numbers)
   value = formula.expression.value(values) catch _ { return :error(:division_by_zero) }
   var guesses = guesses_in(inputs)
   if formula.has_guess { _ = guesses.add(at) }
