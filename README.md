@@ -59,8 +59,18 @@ a no-break space is a space like any other, and invisible characters make no dif
 
 A result is a number, or `~` and a number if it rests on a guess, or `?` if it needs a missing
 amount. It's `error` if it or anything it needs has an unknown name, a total of nothing, a circle of
-formulas, a division by zero, or digits that never end and aren't rounded. Those last two are only
-found once the formula has all of its amounts. Each mistake that's found is printed with its line.
+formulas or a division by zero. That last one is only found once the formula has all of its amounts.
+Each mistake that's found is printed with its line.
+
+A number shows all of its digits, so 1 / 64 is `0.015625`. If they never end, it shows its first four
+decimal places and then `…`, in the notes, in the report and with `--weigh`. That's no mistake:
+
+    {share = 120 / 1,850 => 0.0648…}
+
+- The digits are cut, and not rounded, so 2 / 3 is `0.6666…`. Zeros and a minus sign stay, as in
+  `-0.0000…`.
+- Whatever needs the result uses the exact number, so `{share * 1,850}` is `120`.
+- An amount, range or formula that's written with `…` is refused. Write `share` or `120 / 1,850`.
 
 The report also lists any tagged amount that no total of that tag counts, in case of a typo.
 
@@ -84,7 +94,7 @@ whatever the others are. So `tips - tips` is from -400 to 400, although it alway
 that's used twice can make the bounds wider than they need be, but never too narrow.
 
 - Bounds are exact. One whose digits never end is printed to four places, the lower rounded down and
-  the upper up. A formula that needs it uses the exact one.
+  the upper up, with no `…`. A formula that needs it uses the exact one.
 - If a divisor's bounds include zero, that result and all that need it say `with no bounds`. That's
   no mistake.
 - A result keeps its `~` even if its bounds are equal.
@@ -142,14 +152,16 @@ limits, and these still give no warning:
 ## How sure it is
 
 **Proved,** of the text that's saved, starting from the marks and headings that were read:
-- Each result's digits spell exactly the number that its formula gives. That covers `+`, `-`, `*`, `/`,
+- Each result is exactly the number that its formula gives. That covers `+`, `-`, `*`, `/`,
   `min`, `max`, totals and each kind of rounding, which moves a number by less than its unit.
+- A result has `…` exactly when its digits never end. Then it spells that number cut to four places,
+  with a minus sign exactly when it's negative. Otherwise it spells the number in full.
 - Each result comes from this run's final values, whatever order the marks are in.
 - A number has a `~` exactly when its own formula has a guess, or something that it needs has a `~`.
 - A formula has a number only if everything that it needs has one, however indirectly.
 - A result is `error` if it has an unknown name or section, has a total of nothing, is in a circle or
   needs an error. Otherwise it's `?` if it's a missing amount or needs one. Otherwise it's `error` if
-  it divides by zero or no decimal equals it, and a number if not.
+  it divides by zero, and a number if not.
 - A name stands for the one mark that has it. A total takes each mark that has its tag and is within
   its section's lines once, and no others. A section runs to the next heading that's no deeper, and
   titles that fit two sections are an error.
@@ -188,7 +200,8 @@ The proofs are about runs that finish, and rely on the libraries' own claims.
   or rounding each sign or word means, and their order; a heading's title; which spellings count as
   the same name; and which numbers, ranges and formulas are refused.
 - Finding underlines and headings in fences, and refusing the notes for them.
-- Where a result's commas and minus sign go, and how many zeros it ends with.
+- Where a result's commas go. If it has no `…`, also where its minus sign goes and how many zeros it
+  ends with.
 - Which results have bounds or say `with no bounds`, and that bounds are no wider than described above.
 - How far `--weigh` says that a guess moves a result, and the order of its lines.
 - That `--dry-run` and `--weigh` choose the code that writes nothing.
