@@ -1,7 +1,7 @@
 // What one result would be if a guess were another amount. Only the marks between the two are
 // worked out again, since a result may rest on many guesses, in long notes.
 import ./evaluate { Node }
-import ./fraction { Fraction }
+import ./figure { Figure }
 import ./outcome { Outcome }
 
 // The estimates that `goal` is or needs, each after those that it needs.
@@ -16,7 +16,7 @@ pub fn outcome_of(
   nodes: [Node],
   today: [Outcome],
   guess: Size,
-  amount: Fraction,
+  amount: Figure,
 ) -> Outcome {
   proved require evaluate.are_up_to_date(nodes, today)
   require is_moved_by(today[goal], guess), is_moved_by(today[guess], guess)
@@ -29,7 +29,7 @@ pub fn outcome_of(
   }
 
   var changed = Map<Size, Outcome>()
-  changed[guess] = :known(amount, Set.of([guess]))
+  changed[guess] = :known(amount.fraction(), Set.of([guess]))
   spec var tried: List<Outcome> = today
   spec tried[guess] = changed[guess]
   spec var is_counted = today.map(found => found is :known(_, _) and not found.rests_on(guess))
@@ -78,14 +78,14 @@ pub fn outcome_of(
 spec fn is_trial(
   nodes: [Node],
   guess: Size,
-  amount: Fraction,
+  amount: Figure,
   tried: [Outcome],
   is_counted: [Bool],
 ) -> Bool {
   tried.size == nodes.size
     and is_counted.size == nodes.size
     and tried.get(guess) is some(:known(number, guesses))
-    and number == amount
+    and number.is_exactly(amount.ratio())
     and (every other: Size { guesses.has(other) == (other == guess) })
     and every at in 0..nodes.size {
       if is_counted[at] and at != guess { follows(at, nodes[at], tried, is_counted) }
