@@ -151,11 +151,12 @@ limits, and these still give no warning:
 
 ## How sure it is
 
-**Proved,** of the text that's saved, starting from the marks and headings that were read:
-- Each result is exactly the number that its formula gives. That covers `+`, `-`, `*`, `/`,
+**Proved,** of the notes that are saved. The proofs start from the marks (the parts in braces) and the
+headings as they were read. Reading them, and printing the report, are mostly only tested.
+- Each result is worked out exactly as its formula says. That covers `+`, `-`, `*`, `/`,
   `min`, `max`, totals and each kind of rounding, which moves a number by less than its unit.
-- A result has `…` exactly when its digits never end. Then it spells that number cut to four places,
-  with a minus sign exactly when it's negative. Otherwise it spells the number in full.
+- A result has `…` exactly when its digits never end. Then it shows that number cut to four places,
+  with a minus sign exactly when it's negative. Otherwise it shows the number in full.
 - Each result comes from this run's final values, whatever order the marks are in.
 - A number has a `~` exactly when its own formula has a guess, or something that it needs has a `~`.
 - A formula has a number only if everything that it needs has one, however indirectly.
@@ -168,45 +169,48 @@ limits, and these still give no warning:
 - Each result goes in the place that was found for it, and the text between those places is copied.
 
 These parts are proved too:
-- A number that's accepted, such as `1,200.50` or `7.65%`, is read as the value that it spells.
-- A line that's examined is a heading exactly when it has up to three spaces, one to six `#`, and
-  then whitespace or nothing. Its level is the number of `#`. Making its odd spaces plain and dropping
-  its invisible characters, which comes first, is only tested.
-- A list of the guesses or missing amounts behind a result leaves none out, and the record of which
-  amounts are totaled has just those that some total counts. Putting these in the report is only tested.
-- Notes are refused if a mark that was read has a number after its `=>`, and is a missing amount or
-  just a name that nothing has. That other notes aren't refused is only tested.
-- While the real figures lie within their ranges, no result comes out beyond the bounds that were
-  found for it, whatever the guesses with no range turn out to be. The words `from … to …` for those
-  bounds leave out no number within them. Putting them on the right line is only tested.
-- The figure that `--weigh` finds for a guess at one end follows by the same rules as a run's results,
-  and so does all that it needs. Choosing the guesses and the ends, and printing them, is only tested.
-- The notes are only written by the library's whole-file update, and not if they're refused.
+- A number that's accepted, such as `1,200.50` or `7.65%`, is read as the value that it spells. A minus
+  sign before it is only tested.
+- A line is a heading exactly when it begins with up to three spaces, one to six `#`, and then
+  whitespace or nothing. Its level is the number of `#`. Looking at every line, and allowing for odd
+  spaces and invisible characters, is only tested.
+- Every guess behind a number is found, and every missing amount behind a `?`.
+- In the search for tagged amounts that no total counts, one passes as counted exactly when it is.
+- Notes are refused for `{bonus = ? => 500}`, and for `{wages => 52,300}` if nothing is named wages.
+- While the real figures lie within their ranges, no result comes out beyond its bounds, whatever the
+  guesses with no range turn out to be. Rounding the bounds to four places never narrows them.
+- `--weigh` works out a result, with a guess at one end of its range, by the same rules as a run.
+  Choosing the guesses and the ends is only tested.
+- The notes are only written by a library call that replaces the whole file, and not if they're refused.
   The code for a dry run or for `--weigh` writes no file.
 
-The proofs are about runs that finish, and rely on the libraries' own claims.
+The proofs are about runs that finish, and say nothing of how long one takes. They rely on the
+libraries' own claims.
 
 **Checked on every run,** before anything is saved. If one of these fails, the run stops:
-- Nothing but the results differs from the old text.
-- The order of work, which a library finds, left no sound formula as an error. So that part of the
-  rule about `error` holds because it's checked.
-- A common factor, which a library finds, divides both parts of its fraction.
+- Nothing but the results differs from the old text. This check takes everything after a mark's `=>`
+  for its result. That words there are refused, and not overwritten, is only tested.
+- No sound formula became `error` by being worked out in the wrong order. So that part of the rule
+  about `error` holds because it's checked.
+- Reducing a fraction hasn't changed its value.
 
 `--weigh` checks in the same way that it works out each mark after those that it needs.
 
 **Only tested:**
 - Reading the notes: finding the marks and the starts of lines, and which line each is on; a mark's
   name, tags, `~`, range and the place for its result; where each number begins and ends; which operation
-  or rounding each sign or word means, and their order; a heading's title; which spellings count as
-  the same name; and which numbers, ranges and formulas are refused.
-- Finding underlines and headings in fences, and refusing the notes for them.
+  or rounding each sign or word means, and their order; a heading's title; and which spellings count
+  as the same name.
+- Refusing the notes for a mark that can't be read, a number such as `12,50`, a name that's given twice,
+  a wrong range, an underline or a heading in a fence. Also that sound notes aren't refused.
 - Where a result's commas go. If it has no `…`, also where its minus sign goes and how many zeros it
   ends with.
 - Which results have bounds or say `with no bounds`, and that bounds are no wider than described above.
 - How far `--weigh` says that a guess moves a result, and the order of its lines.
 - That `--dry-run` and `--weigh` choose the code that writes nothing.
 - That a second run changes nothing.
-- The report, the messages about mistakes and the exit codes.
+- That the right results, `~`, `…`, bounds and guesses reach the report and `--weigh`'s lines.
+- The rest of the report, the messages about mistakes and the exit codes.
 
 The refreshed text, the whole report and the mistakes are compared with a separate, plain model on
 generated notes. Bounds are also compared with runs on real figures, and `--weigh` with runs that have
