@@ -69,3 +69,87 @@ README.md or NOTES.md allows each of these, so none is counted as a bug. Each co
      `--`, and an underlined title with a mark in it.
 8. **An amount that's struck out still counts,** as in `~~{10 #x}~~` or `<!-- {10 #x} -->`.
 9. **Another hard link to the notes keeps the old results,** and nothing says so.
+
+## 2027-01-07, second review, of 7cb70dd
+
+Three more bugs: one loses prose, one is of speed, and one undoes a `chmod`. The code hasn't changed
+since the review above, so its two bugs are still open.
+
+### What was tried
+- 8,000 generated outlines against a separate model of README.md's rules for headings, `here`, `in`,
+  fences, underlines and front matter, with wrapped marks and each kind of line ending. All agreed.
+- During a run: a save in several writes, an edit that keeps the file's size and time, `chmod`, `mv`,
+  `rm`, a link that's pointed elsewhere, Ctrl-C, and a second run behind a suspended one.
+- Wrong and empty options, odd and 255-byte file names, ACLs, extended attributes and closed outputs.
+  Everything ran as root, so files and folders that the user may not write weren't tried.
+- Everyday ways to write percentages, ranges and fractions, and results that peak within a range.
+- Running balances, a circle of 100,000 formulas, and 10,000 amounts that each show their share of one
+  total. That last one takes 11 s and 2.4 GB.
+
+### Bugs
+
+**1. If a run ends while the notes are being saved, the rest of that save is lost, with no warning.**
+Here another program writes the notes in place, in two pieces, as a copy over a slow link would:
+
+    { echo 'We gave {100 #gift}, so {gifts = sum(#gift)} in all.'
+      sleep 1
+      echo 'And {50 #gift} to the library.'; } > notes.md &
+    sleep 0.3; tmp/main notes.md; wait; cat notes.md
+
+- Right: the notes keep both lines, whether the run waits or refuses. Rule 1 of NOTES.md says that our
+  words are never lost. README.md says that a save during a run is kept, and excepts only an instant.
+- Seen: the notes have just `We gave {100 #gift}, so {gifts = sum(#gift) => 100} in all.` The second
+  line is gone. Both programs exit with 0, and the next run says `No result changed.`
+- It also happens if the save begins during a longer run, over a second before it ends. And the pause can
+  be short: with a run started after the first 8 KB of 19 KB, as a file watcher might start it, a pause of
+  5 ms lost the rest in 20 tries of 20. With no pause, none of 20 lost anything.
+- Likewise, if `cat >> notes.md` is open in another window, all that's typed there after the run is lost.
+
+**2. `--weigh` takes 4 minutes on a running balance in whole dollars.** Unlike the slow notes of the
+review above, these have no division and no long numbers. They have 2,500 guessed expenses (126 KB):
+
+    awk 'BEGIN { print "{b0 = 90,000}"
+      for (i = 1; i <= 2500; i++)
+        print "{e" i " = ~20 from 15 to 30} {b" i " = b" i-1 " - e" i "}" }' > cash.md
+    tmp/main --weigh b2500 cash.md
+
+- Right: `b2500 is ~40,000, from 15,000 to 52,500` and a line for each expense, in seconds. Python's
+  `fractions` takes 12 s, even if it works out the whole balance afresh for each end of each guess.
+- Seen: that answer, after 4 min 12 s. `--dry-run` takes 0.4 s, and weighing the same expenses as
+  `90,000 - sum(#e)` takes 1.2 s.
+- Twice the lines take eight times as long: 365 take 0.7 s, 730 take 5.6 s, and 1,095 take 19 s.
+
+**3. Notes that are made private during a run become readable by everyone again.** It takes a slow run
+to meet this. These notes take nearly 2 s:
+
+    awk 'BEGIN { for (i = 1; i <= 4000; i++) print "{e" i " = 5.25 #x} {e" i " / sum(#x)}" }' > long.md
+    chmod 644 long.md
+    tmp/main long.md > report & sleep 0.5; chmod 600 long.md; wait; ls -l long.md
+
+- Right: `-rw-------`, as after a `chmod` before the run or after it. A run should change only results.
+- Seen: `-rw-r--r--`, with exit code 0 and no message.
+
+### For the owner to decide
+README.md or NOTES.md allows each of these, so none is counted as a bug. Each has exit code 0.
+
+1. **`--weigh` can say that a guess moves a result by 0, when it's the guess that matters.** Take a credit
+   that phases in and out: `{pay = ~30,000 from 0 to 40,000}` and
+   `{credit = max(0, min(pay * 10%, 2,000 - pay * 10%))}`. It says `pay moves it by 0`, but the credit is
+   1,000 at a pay of 10,000. Nor does it say `can break it` for a divisor that's zero between the ends.
+2. **Some everyday ways to write a figure are read as other sums.**
+   - `{tips = ~800-1,200}`, meant as a range, is `~-400`, and is totaled as that.
+   - With a price of 200, `{price + 8%}` is `200.08`.
+   - `{1/2%}` is `50`, and `{1-1/2}` is `0.50`.
+   - `{round(1,234.567 to 2)}`, meant as two places, is `1,234`.
+3. **A section's closing total counts only its last subsection.** Under `# Ann`, put 100 in `## Jan` and
+   50 in `## Feb`, and end with `In all, {sum(#pay here)}`. It's 50. If any other total counts January,
+   nothing is said.
+4. **A fence that's never closed turns off the warning about underlines,** to the end of the notes. A line
+   that begins with ```` ```paid``` ```` is enough. After it, `Bob` over `===` isn't refused, and his
+   amounts count as Ann's.
+5. **Both sides of a merge conflict count.** If one of us wrote `{100 #gift}` and the other
+   `{120 #gift}`, the total is 220. The `=======` between them is no underline, since it follows a mark.
+6. **An amount that's quoted with its tag counts twice.** `{wages = 100 #income}` and a later
+   `{wages #income}` total 200.
+7. **`{1099 => 400}`, meant as that form's amount, is saved as `{1099 => 1,099}`.** The 400 is left only
+   in that run's report. Unlike `{w-2 => 52,300}` above, it gets no message.
