@@ -1,5 +1,7 @@
 // These tests run the real main on a simulated machine.
+import file_details
 import sim
+import unix { FileControl }
 import server/scenarios {
   CommandResult, check_all_or_nothing, check_concurrent, read_file, read_file_bytes, run_command,
   start_command, write_file,
@@ -516,4 +518,66 @@ test "what an editor saves during a run is kept" with scenarios {
     endings.dedup()
     expect endings == [refreshed_edit, fresh, edited]
   })
+}
+
+// Runs the command on new, stale notes, and has another program act just before one of the run's
+// file operations, or else once it has ended. "link" is a symbolic link to the notes.
+fn run_while<T: Owned>(
+  command: Str,
+  operation: Int,
+  act: concurrent fn() -> T,
+) -> (CommandResult, T) {
+  for path in ["notes", "link"] { io.remove("./{path}") }
+  write_file("notes", stale)
+  file_details.make_symlink("notes", "link")
+  (run, done) = sim.pause_at_file_operation(operation, 1m, () => run_command(command), _ => act())
+  if operation == most_operations { expect done is none }  // So no operation is left out.
+  (run, done else act())
+}
+
+const most_operations = 60
+
+// Whether an editor's save is lost if it comes just before this operation.
+fn is_last_instant(command: Str, operation: Int) -> Bool {
+  _ = run_while(command, operation, () => write_file("notes", "Edited."))
+  read_file("notes") != "Edited."
+}
+
+fn permissions() -> (Int, Int, Int, List<List<u8>>) {
+  notes = io.open("notes")
+  found = file_details.metadata_of(notes)
+  (found.mode, found.user, found.group, file_details.attributes(notes))
+}
+
+type PermissionChange = narrower | wider | owner | group | attribute
+
+fn change_permissions(change: PermissionChange) {
+  match change {
+    :narrower => file_details.chmod("notes", 0o600)
+    :wider => file_details.chmod("notes", 0o666)
+    :owner => file_details.chown("notes", 7, none)
+    :group => file_details.chown("notes", none, 7)
+    :attribute => {
+      notes = io.open_to_write("notes")
+      expect FileControl.set_attribute(notes.handle, "user.label", "private") is :done
+    }
+  }
+}
+
+test "a change of permissions is kept whenever an editor's save would be" with scenarios {
+  (command, change) = (each("notes", "link"), each(PermissionChange.all))
+  with_notes(
+    stale,
+    () => for operation in 1..=most_operations {
+      if is_last_instant(command, operation) { continue }
+      (run, chosen) = run_while(command, operation, () => {
+        change_permissions(change)
+        permissions()
+      })
+
+      expect run == CommandResult { stdout: changes }
+      expect read_file("notes") == fresh
+      expect (operation, permissions()) == (operation, chosen)
+    },
+  )
 }
