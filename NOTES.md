@@ -22,6 +22,7 @@ None.
 11. `--weigh` gives just the figures that a run would, and never writes.
 12. A range changes no result in the notes.
 13. A result has `…` exactly when its digits never end.
+14. A run never undoes a change of permissions, within the limit that README.md gives.
 
 ## Other rules that a user would notice
 - The notes are one file. Names and totals don't reach into other files.

@@ -149,6 +149,12 @@ limits, and these still give no warning:
 - `~~~` makes no fence, and fences don't nest. So `# 1042` is a heading between two `~~~`, or in a fence
   that's inside a longer one. It's also one in front matter.
 
+## If the notes are changed during a run
+
+If an editor saves the notes, or you change their permissions, the run starts again and keeps that
+change. The exception is one that's made in the last instant, between the run's last look at the
+notes and the refreshed file taking their place.
+
 ## How sure it is
 
 **Proved,** of the notes that are saved. The proofs start from the marks (the parts in braces) and the
@@ -217,5 +223,5 @@ generated notes. Bounds are also compared with runs on real figures, and `--weig
 each guess at each end.
 
 Simulations check that a crash, a power cut, a failing disk or a second run at the same time leaves
-the old notes or the new ones. If an editor saves during a run, its version is kept, unless it saves
-in the instant before the refreshed file takes the old one's place.
+the old notes or the new ones. They also try an editor's save and a change of permissions at each
+point of a run.

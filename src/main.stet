@@ -4,7 +4,8 @@
 // --weigh it saves nothing, and prints how far each guess could move one result.
 import cli
 import io
-import system
+import system { Disk }
+import ./last_look { LastLook }
 import ./notes { Mistake, Unreadable }
 import ./refresh { Refreshed }
 import ./report { Report }
@@ -42,22 +43,32 @@ fn run(path: Path, is_dry_run: Bool, name_to_weigh: Text?) -> Report {
   Report { summary: refreshed.summary + ending, mistakes: refreshed.mistakes }
 }
 
-// If an editor saves the notes meanwhile, `io.update` starts again from what it saved.
+// If the notes or their permissions are changed meanwhile, this starts again from how they are now.
 fn save_refreshed(path: Path) -> Refreshed {
-  var latest: Refreshed? = none
-  io.update(path, contents => {
-    // What's saved is what the file held, refreshed. Notes that can't be read aren't saved.
-    claim if succeeds {
-      contents is some(held)
-        and held.utf8() is some(text)
-        and refresh.is_refreshed(notes.read(text), result)
-    }
+  loop {
+    return update_notes(path) catch io.Error { reason: :changed, .. } { continue }
+  }
+}
 
-    bytes = contents else fail io.error(path, :missing)
-    refreshed = refresh.refresh(bytes.utf8() else fail io.error(path, :not_utf8))
-    latest = refreshed
-    copy refreshed.text.bytes
-  })
+fn update_notes(path: Path) -> Refreshed {
+  var latest: Refreshed? = none
+
+  // allow(bypassed-provider): only the file's replacement has to go through it.
+  with Disk = LastLook(path) {
+    io.update(path, contents => {
+      // What's saved is what the file held, refreshed. Notes that can't be read aren't saved.
+      claim if succeeds {
+        contents is some(held)
+          and held.utf8() is some(text)
+          and refresh.is_refreshed(notes.read(text), result)
+      }
+
+      bytes = contents else fail io.error(path, :missing)
+      refreshed = refresh.refresh(bytes.utf8() else fail io.error(path, :not_utf8))
+      latest = refreshed
+      copy refreshed.text.bytes
+    })
+  }
 
   latest else panic("an update that succeeds has called its function")
 }

@@ -513,8 +513,8 @@ test "what an editor saves during a run is kept" with scenarios {
     }
 
     // The edit is refreshed if it comes early, and left as it is if it comes late. It's lost only
-    // in the instant between io.update's last look at the file and its rename, which is five calls.
-    expect endings.count(ending => ending == fresh) == 5
+    // in the instant between the last look at the file and the rename, which is four calls.
+    expect endings.count(ending => ending == fresh) == 4
     endings.dedup()
     expect endings == [refreshed_edit, fresh, edited]
   })
