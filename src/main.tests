@@ -581,3 +581,54 @@ test "a change of permissions is kept whenever an editor's save would be" with s
     },
   )
 }
+
+const being_written = "sums: the notes are being written, so try again once they're closed\n"
+
+test "a program that has the notes open for writing loses none of its words" with scenarios {
+  command = each("notes", "link")
+  (first, rest) = each(("", " And more."), (" And \{5}", " more."))
+  with_notes(stale, () => {
+    var endings = List<Text>()
+    for operation in 1..=most_operations {
+      (run, writer) = run_while(command, operation, () => {
+        file = io.open_to_write("notes")
+        file.add(first)
+        file
+      })
+
+      writer.add(rest)
+      writer.close()
+      if read_file("notes") == stale + first + rest {
+        expect run == CommandResult { exit_code: 2, stderr: being_written }
+        endings.push("left alone")
+      } else if read_file("notes") == fresh + first + rest {
+        expect run == CommandResult { stdout: changes }
+        endings.push("refreshed first")
+      } else {
+        endings.push("lost")
+      }
+    }
+
+    // They're lost only if it opens the notes during the last look, or just after it.
+    expect endings.count(ending => ending == "lost") <= 6
+    endings.dedup()
+    expect endings == ["left alone", "lost", "refreshed first"]
+  })
+}
+
+test "only a run that would save minds that the notes are being written" with scenarios {
+  with_notes(each(stale, fresh), () => {
+    file_details.make_symlink("notes", "link")
+    name = each("notes", "link")
+    readers = ["--dry-run {name}", "--weigh b {name}"]
+    usual = readers.map(command => run_command(command))
+    writer = io.open_to_write("notes")
+    expect readers.map(command => run_command(command)) == usual
+    expect run_command(name) == CommandResult { exit_code: 2, stderr: being_written }
+    writer.close()
+
+    _reader = io.open("notes")
+    expect run_command(name).exit_code == 0
+    expect read_file("notes") == fresh
+  })
+}
