@@ -4,7 +4,8 @@
 None.
 
 ## Rules that must always hold
-1. Our own words are never changed or lost. Only the result at the end of a mark is rewritten.
+1. Our own words are never changed or lost, within the limits that README.md gives, even while
+   another program is writing them. Only the result at the end of a mark is rewritten.
 2. Every result is exact to the last digit, and is rounded only where we wrote a rounding. One whose
    digits never end is cut only where it's shown, and whatever needs it uses the exact number.
 3. A result that rests on a guess, however indirectly, is marked as one, and no other result is.
@@ -22,7 +23,7 @@ None.
 11. `--weigh` gives just the figures that a run would, and never writes.
 12. A range changes no result in the notes.
 13. A result has `…` exactly when its digits never end.
-14. A run never undoes a change of permissions, within the limit that README.md gives.
+14. A run never undoes a change of permissions, within the limits that README.md gives.
 
 ## Other rules that a user would notice
 - The notes are one file. Names and totals don't reach into other files.
@@ -60,5 +61,7 @@ None.
   of those is printed, but a circle or a division by zero in it is only found once they're mended.
 - The notes have to be UTF-8. Line endings and a byte-order mark are kept. A line ends with LF,
   CR LF or a CR alone, as in Markdown.
+- A run that refuses the notes never comes to save. So if they're being written and stop halfway
+  through a mark, it's that mistake that's printed.
 - Saving replaces the file, so another hard link to it keeps the old notes. A symbolic link is followed.
 - A formula may nest 500 deep, so that it can't overflow the stack. There's no other limit.

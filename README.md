@@ -152,8 +152,18 @@ limits, and these still give no warning:
 ## If the notes are changed during a run
 
 If an editor saves the notes, or you change their permissions, the run starts again and keeps that
-change. The exception is one that's made in the last instant, between the run's last look at the
-notes and the refreshed file taking their place.
+change.
+
+If a program has the notes open for writing when a run comes to save, as `cat >> notes.md` does, the
+run leaves them alone. It prints no report, says that they're `being written` and exits with 2, even
+if no result would change. A dry run and `--weigh` just read what's there.
+
+There are two limits:
+- A save or a change of permissions is lost if it comes in the last instant, between the run's last
+  look at the notes and the refreshed file taking their place. So is all that a program writes if it
+  opens them then.
+- Only Linux can tell that the notes are being written, and only if they're on a local disk and you
+  own them or are root. Otherwise the run saves, and the rest of what that program writes is lost.
 
 ## How sure it is
 
@@ -223,5 +233,5 @@ generated notes. Bounds are also compared with runs on real figures, and `--weig
 each guess at each end.
 
 Simulations check that a crash, a power cut, a failing disk or a second run at the same time leaves
-the old notes or the new ones. They also try an editor's save and a change of permissions at each
-point of a run.
+the old notes or the new ones. They also try an editor's save, a change of permissions and a program
+that opens the notes for writing, at each point of a run.

@@ -8,7 +8,13 @@ import io
 import system { Disk, FileTime, OpenFile }
 import unix { FileInfo }
 
-// Make one before the update begins. If the notes change in any way, that fails with :changed.
+// Whether a program has the file open for writing. This is false where the system can't tell.
+pub fn is_being_written(path: Path) -> Bool {
+  io.is_open_for_writing(file_details.resolve_link(path)) == true
+}
+
+// Make one before the update begins. That then fails with :changed if the notes have changed in any
+// way, or are being written.
 pub type LastLook { path: Path, at_first: Stamp? }
 
 pub fn LastLook.new(path: Path) -> LastLook { LastLook { path, at_first: stamp_of(path) } }
@@ -40,7 +46,10 @@ fn stamp_of(path: Path) -> Stamp? {
   }
 }
 
-fn LastLook.is_undisturbed(self) -> Bool { stamp_of(@path) == @at_first }
+// In this order, a writer that finishes between the two looks is seen by the second.
+fn LastLook.is_undisturbed(self) -> Bool {
+  not is_being_written(@path) and stamp_of(@path) == @at_first
+}
 
 pub LastLook is Disk {
   fn publish(self, draft: OpenFile, even_if_canceled: Bool, stays_open: Bool) -> Disk.publish {

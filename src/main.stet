@@ -25,6 +25,8 @@ Options is cli.Cli {
   file as "FILE", dry_run as "-n --dry-run", weigh as "--weigh NAME"
 }
 
+data BeingWritten {}
+
 const mistakes_code: u8 = 1
 const file_failed_code: u8 = 2
 const unknown_name_code: u8 = 2
@@ -46,12 +48,15 @@ fn run(path: Path, is_dry_run: Bool, name_to_weigh: Text?) -> Report {
 // If the notes or their permissions are changed meanwhile, this starts again from how they are now.
 fn save_refreshed(path: Path) -> Refreshed {
   loop {
-    return update_notes(path) catch io.Error { reason: :changed, .. } { continue }
+    return update_notes(path) catch io.Error { reason: :changed, .. } {
+      if last_look.is_being_written(path) { fail BeingWritten {} }
+      continue
+    }
   }
 }
 
 fn update_notes(path: Path) -> Refreshed {
-  var latest: Refreshed? = none
+  var latest: Refreshed? = none, is_same = false
 
   // allow(bypassed-provider): only the file's replacement has to go through it.
   with Disk = LastLook(path) {
@@ -66,10 +71,13 @@ fn update_notes(path: Path) -> Refreshed {
       bytes = contents else fail io.error(path, :missing)
       refreshed = refresh.refresh(bytes.utf8() else fail io.error(path, :not_utf8))
       latest = refreshed
+      is_same = refreshed.text.bytes == bytes
       copy refreshed.text.bytes
     })
   }
 
+  // Notes that stay the same get no last look, but the report could be of just a part of them.
+  if is_same and last_look.is_being_written(path) { fail BeingWritten {} }
   latest else panic("an update that succeeds has called its function")
 }
 
@@ -89,6 +97,8 @@ fn main() -> u8 {
       }
       UnknownName(unknown) =>
         io.report(unknown_name_code, "sums: nothing is named {system.unquoted_line(unknown.name)}")
+      BeingWritten(_) =>
+        io.report(file_failed_code, "sums: the notes are being written, so try again later")
       io.Error(error) => io.report(file_failed_code, "sums: {error}")
     }
   }

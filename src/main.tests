@@ -582,7 +582,7 @@ test "a change of permissions is kept whenever an editor's save would be" with s
   )
 }
 
-const being_written = "sums: the notes are being written, so try again once they're closed\n"
+const being_written = "sums: the notes are being written, so try again later\n"
 
 test "a program that has the notes open for writing loses none of its words" with scenarios {
   command = each("notes", "link")
@@ -609,8 +609,8 @@ test "a program that has the notes open for writing loses none of its words" wit
       }
     }
 
-    // They're lost only if it opens the notes during the last look, or just after it.
-    expect endings.count(ending => ending == "lost") <= 6
+    // They're lost only if it comes during the last look, which looks for a writer before a change.
+    expect endings.count(ending => ending == "lost") == if first.is_empty() { 5 } else { 4 }
     endings.dedup()
     expect endings == ["left alone", "lost", "refreshed first"]
   })
@@ -629,6 +629,16 @@ test "only a run that would save minds that the notes are being written" with sc
 
     _reader = io.open("notes")
     expect run_command(name).exit_code == 0
+    expect read_file("notes") == fresh
+  })
+}
+
+test "the notes are saved if the system can't tell whether they're being written" with scenarios {
+  with_notes(stale, () => {
+    scenarios.main_host().edit_disk(disk => { disk.file_system = 0x6969 })  // This is NFS.
+    _writer = io.open_to_write("notes")
+    expect io.is_open_for_writing("notes") is none
+    expect run_command("notes") == CommandResult { stdout: changes }
     expect read_file("notes") == fresh
   })
 }
