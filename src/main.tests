@@ -123,6 +123,41 @@ test "a guess outside its range is refused" with scenarios {
   ])
 }
 
+const dash_for_range = "1: this may be meant for a range, so write ~900 from 800 to 1,200 "
+  + "for a range, or ~800 - 1,200 to subtract"
+
+test "a range that's written with a dash isn't subtracted" with scenarios {
+  text = `Ann made {52,300 #income}, and {tips = ~800-1,200 #income} in tips, so {sum(#income)}.`
+  expect_refusal(text, [dash_for_range])
+}
+
+test "a range that's written with a dash isn't weighed" with scenarios {
+  text = `{wages = 50,000}, so the tax is {tax = round(wages * ~10-12%)}.`
+  expect_weighing(text, "tax", CommandResult {
+    exit_code: 1,
+    stderr: "notes:{dash_for_range}\n"
+      + "sums: nothing was refreshed, so the results may be out of date\n",
+  })
+}
+
+test "any other dash subtracts" with scenarios {
+  text = printed([`{fee = 50}`, `{a = ~800 - 1,200} {b = ~800-fee} {c = 800-1,200}`])
+  expect_report(text, printed([
+    `Changed:`,
+    `  line 2: a is ~-400 (new)`,
+    `  line 2: b is ~750 (new)`,
+    `  line 2: c is -400 (new)`,
+    "",
+    `Guesses:`,
+    `  line 2: a = ~800 - 1,200`,
+    `  line 2: b = ~800-fee`,
+    "",
+    `Results that rest on guesses:`,
+    `  line 2: a is ~-400, resting on a (line 2)`,
+    `  line 2: b is ~750, resting on b (line 2)`,
+  ]))
+}
+
 test "every other result is replaced" with scenarios {
   text = "\{tax = typo => 50} and \{typo * 2 => 50}.\n\{net => 7}, since \{Net = 9}.\n"
   with_notes(text + "\{bonus = ? => ?}\n", () => {
