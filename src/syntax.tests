@@ -263,3 +263,30 @@ test "from and to are still names" {
   expect mark.formula?.references == [:name("to"), :name("from"), :name("to")]
   expect ends_of("to = ~5 from 1 to 9 #from") == ["1", "1", "9", "9"]
 }
+
+test "a dash is refused exactly when it joins a guessed number to another, and else subtracts" {
+  around = each("_", "2 * _ / 4", "1-_-1", "-_", "(_)", "min(9, _)", "round(_ to 0.01)")
+  numbers = ["8", "$1,200.50", "£7", "€0.5", "12%"]
+  firsts = numbers.flat_map(it => [(it, false), ("~{it}", true), ("~ {it}", true)])
+    + [("~-8", false), ("~(8 * 1)", false), ("~8 * 2", false)]
+  seconds = numbers.flat_map(it => [(it, true), ("~{it}", true), ("~ {it}", true)])
+    + [("-8", false), ("(8 * 1)", false), ("~round(8)", false)]
+  for (first, is_guessed) in firsts {
+    for (second, is_number) in seconds {
+      difference = answer(around.replace("_", "{first} - {second}"))
+      expect Figure.read(difference.trim_prefix("-")) is not none
+      for dash in ["-", " -", "- ", "\n-", "-\t"] {
+        text = around.replace("_", first + dash + second)
+        if is_guessed and dash == "-" and is_number {
+          expect (text, answer(text).contains("range")) == (text, true)
+        } else {
+          expect (text, answer(text)) == (text, difference)
+        }
+      }
+    }
+  }
+}
+
+test "a dash in a title or a tag, or beside a name, is no range" {
+  expect complaint(each(`sum(#a in "~8-12")`, "~8 #1-2", "~a1-2", "~8-a", "~8-~a")) is none
+}
