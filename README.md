@@ -122,6 +122,10 @@ is 1, in a dry run too, if the notes have:
 - A mark that can't be read at all, or a name that's given twice.
 - A range that doesn't hold its guess, has its higher end first, or follows anything but a guess
   that's a plain amount. The guess may equal either end.
+- A formula such as `~800-1,200` or `~10-12%`, which may be meant for a range: a `~` and a number, a `-`
+  with no blank on either side, and another number. Either may have a currency sign or `%`, and the
+  second may have a `~`. Write `~900 from 800 to 1,200`, or `~800 - 1,200` to subtract. Anything else
+  subtracts with no warning, as `~800 -1,200`, `~800-fee`, `800-1,200` and `~-800-200` do.
 - A mark such as `{wages => 52,300}`, with or without tags, when nothing is named wages. Write
   `{wages = 52,300}`. This is only looked for once every mark can be read.
 - A number after a missing amount, as in `{bonus = ? => 500}`. Put it in place of the `?`, or delete it.
@@ -218,7 +222,8 @@ libraries' own claims.
   or rounding each sign or word means, and their order; a heading's title; and which spellings count
   as the same name.
 - Refusing the notes for a mark that can't be read, a number such as `12,50`, a name that's given twice,
-  a wrong range, an underline or a heading in a fence. Also that sound notes aren't refused.
+  a wrong range or one with a dash, an underline or a heading in a fence. Also that sound notes aren't
+  refused.
 - Where a result's commas go. If it has no `…`, also where its minus sign goes and how many zeros it
   ends with.
 - Which results have bounds or say `with no bounds`, and that bounds are no wider than described above.

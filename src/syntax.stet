@@ -185,7 +185,9 @@ fn Parser.operand(edit self) -> Expression {
   if @input.eat_token("-") { return :negated(@operand()) }
   if @input.eat_token("~") {
     @has_guess = true
-    return @operand()
+    guess = @operand()
+    if guess is :number(_) and is_dash_and_number(@input.rest) { fail @input.error(dash_advice) }
+    return guess
   }
 
   if @input.eat_token("(") {
@@ -203,6 +205,26 @@ fn Parser.operand(edit self) -> Expression {
   expect_closing(edit @input)
   call
 }
+
+const dash_advice = "this may be meant for a range, so write ~900 from 800 to 1,200 for a range, "
+  + "or ~800 - 1,200 to subtract"
+
+// Whether `text` begins as the rest of ~800-1,200 or ~$800-~$1,200 does.
+fn is_dash_and_number(text: Str) -> Bool {
+  after_dash = text.strip_prefix("-") else return false
+  number = after_dash.strip_prefix("~")?.trim_start() else after_dash
+  starts_with_digit(after_currency_sign(number) else number)
+}
+
+fn after_currency_sign(text: Str) -> Str? {
+  for sign in currency_signs {
+    if text.strip_prefix(sign) is some(rest) { return rest }
+  }
+
+  none
+}
+
+fn starts_with_digit(text: Str) -> Bool { text.bytes is ['0'..='9', ..] }
 
 fn Parser.refer_to(edit self, take reference: Reference) -> Expression {
   @references.push(reference)

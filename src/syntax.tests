@@ -265,7 +265,7 @@ test "from and to are still names" {
 }
 
 test "a dash is refused exactly when it joins a guessed number to another, and else subtracts" {
-  around = each("_", "2 * _ / 4", "1-_-1", "-_", "(_)", "min(9, _)", "round(_ to 0.01)")
+  around = each("_", "2 * _ / 4", "1-_ -1", "-_", "(_)", "min(9, _)", "round(_ to 0.01)")
   numbers = ["8", "$1,200.50", "£7", "€0.5", "12%"]
   firsts = numbers.flat_map(it => [(it, false), ("~{it}", true), ("~ {it}", true)])
     + [("~-8", false), ("~(8 * 1)", false), ("~8 * 2", false)]
