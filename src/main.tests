@@ -158,6 +158,20 @@ test "any other dash subtracts" with scenarios {
   ]))
 }
 
+test "a currency sign or an odd space that's in the way is named" with scenarios {
+  text = printed([
+    `The fee was {fee = $ 500}.`,
+    `The fund made {gain = ~100 from $-800 to $900}.`,
+    "The toll was \{toll =\u{a0}500}.",
+  ])
+
+  expect_refusal(text, [
+    "1: a currency sign goes straight before the digits, as in $800 or -$800",
+    "2: in this range, a currency sign goes straight before the digits, as in $800 or -$800",
+    "3: this mark has an odd space, U+00A0, so put a plain space in its place or delete it",
+  ])
+}
+
 test "every other result is replaced" with scenarios {
   text = "\{tax = typo => 50} and \{typo * 2 => 50}.\n\{net => 7}, since \{Net = 9}.\n"
   with_notes(text + "\{bonus = ? => ?}\n", () => {
