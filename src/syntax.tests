@@ -290,3 +290,67 @@ test "a dash is refused exactly when it joins a guessed number to another, and e
 test "a dash in a title or a tag, or beside a name, is no range" {
   expect complaint(each(`sum(#a in "~8-12")`, "~8 #1-2", "~a1-2", "~8-a", "~8-~a")) is none
 }
+
+// Sound marks, with a _ for each number. Between them, they have every part that a mark can.
+const templates: List<Text> = [
+  "_",
+  "fee = -_ #tag-1 #b",
+  "~_ from -_ to _ #a",
+  "(_ + b) * ~_ / _ => ~-1,200.50",
+  "min(_, _, b) => error",
+  `round(sum(#a here) - sum(#b in "A" / "B") to _)`,
+  "gap = ? => ?",
+]
+
+test "a currency sign that's near any number, but not straight before it, is named" {
+  template = each(templates)
+  slip = each("$ 5", "$\n5", "$-5", "$ -5", "$+5", "$~5", "$$5", "$(5 * 1)", "$b", "$", "5$", "5 $")
+  parts = template.split('_').list()
+  for at in 1..parts.size {
+    (before, after) = (parts[..at].join("$5"), parts[at..].join("$5"))
+    mark = before + slip + after
+    for sign in ["$", "£", "€"] {
+      message = complaint(mark.replace("$", sign))?.trim_prefix("in this range, ")
+      expect (mark, message)
+        == (mark, "a currency sign goes straight before the digits, as in $800 or -$800")
+    }
+  }
+}
+
+const odd_characters: List<(Text, Text)> = [
+  ("\u{a0}", "U+00A0"),
+  ("\u{2009}", "U+2009"),
+  ("\u{202f}", "U+202F"),
+  ("\u{3000}", "U+3000"),
+  ("\u{85}", "U+0085"),
+  ("\u{2028}", "U+2028"),
+  ("\u{ad}", "U+00AD"),
+  ("\u{200b}", "U+200B"),
+  ("\u{202e}", "U+202E"),
+  ("\u{feff}", "U+FEFF"),
+  ("\u{fe0f}", "U+FE0F"),
+  ("\u{3164}", "U+3164"),
+  ("\u{e0001}", "U+E0001"),
+  ("\u{0}", "U+0000"),
+  ("\u{1b}", "U+001B"),
+  ("\u{7f}", "U+007F"),
+]
+
+test "wherever an odd space or an invisible character spoils a mark, its code is given" {
+  mark = each(templates).replace("_", "$1,200.50")
+  expect complaint(mark) is none
+  for (odd, code) in odd_characters {
+    for at in 0..=mark.size {
+      spoiled = mark[..at] + odd + mark[at..]
+      message = complaint(spoiled) else continue
+      expect (spoiled, message.contains(code)) == (spoiled, true)
+    }
+  }
+}
+
+test "an odd character that does no harm hides no other slip" {
+  mark = each("sum(#a in \"Big\u{a0}Shop\u{200b}\")", "heart\u{fe0f}", "1\r\n+\t2")
+  expect complaint(mark) is none
+  expect complaint("{mark} + 12,50")?.starts_with("12,50 isn't a number") == true
+  expect complaint("{mark} +\u{2009}1")?.contains("U+2009") == true
+}
