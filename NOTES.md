@@ -36,6 +36,9 @@
 - A number that could be misread is refused, such as `12,50`, `1.234,56`, `.5` or `(500)`.
   So is a `min` or `max` that has both a comma in a number and a comma with no space after it, such as
   `min(a,100,200)`. `max(0,a)` is fine.
+- A currency sign after a number, as in `500 €`, gets the same message as `$ 500`.
+- If a mark that can't be read has an odd space or an invisible character outside a title's quotes, one
+  is named first, and its other slips once that's mended. A control character counts as invisible.
 - A mark may wrap over lines. It belongs to the line and the section where it begins.
 - Tags may have `-` and may begin with a digit, as `#w-2` and `#1099` do.
 - A heading's title stops at its first `{`. Above the first heading, `here` is the whole of the notes.

@@ -119,7 +119,9 @@ Each guess that the result rests on gets a line, and a guess rests on itself. A 
 
 The file is left alone, there's no report, each mistake is printed with its line and the exit code
 is 1, in a dry run too, if the notes have:
-- A mark that can't be read at all, or a name that's given twice.
+- A mark that can't be read at all, or a name that's given twice. A currency sign goes straight before
+  the digits, as in `-$800`. If an odd space or an invisible character is in the way, the message gives
+  its code, such as `U+00A0`.
 - A range that doesn't hold its guess, has its higher end first, or follows anything but a guess
   that's a plain amount. The guess may equal either end.
 - A formula such as `~800-1,200` or `~10-12%`, which may be meant for a range: a `~` and a number, a `-`

@@ -37,10 +37,39 @@ fn on_one_line(text: Str) -> Text { text.words().list().join(" ") }
 // `text` is what's between the braces, and begins at byte `offset` of the notes.
 pub fn read_mark(text: Str, offset: Size, line: Int = 1) -> Mark {
   read_parts(text, offset, line) catch e {
-    // A range in the wrong place can trip up any part of a mark, so they all share this advice.
-    if not seems_to_have_range(text) or e.message.contains("this range") { fail e }
-    fail scan.ParseError { ..e, message: "{e.message} ({range_advice})" }
+    fail scan.ParseError { ..e, message: explained(e.message, text) }
   }
+}
+
+// An odd character or a misplaced range can trip up any part of a mark, so they all share this
+// advice.
+fn explained(message: Str, mark: Str) -> Text {
+  if odd_character(mark) is some(c) {
+    code = "U+{Int(c).hex(4).upper_ascii()}"
+    advice = if c.is_space() {
+      "this mark has an odd space, {code}, so put a plain space in its place or delete it"
+    } else {
+      "this mark has an invisible character, {code}, so delete it"
+    }
+
+    // One that a name may have needn't be what's wrong.
+    return if is_name_part(c) { "{message} ({advice})" } else { advice }
+  }
+
+  is_clear = message == sign_advice or message.contains("this range")
+  if is_clear or not seems_to_have_range(mark) { message } else { "{message} ({range_advice})" }
+}
+
+// The odd space or invisible character that's likeliest to be in the way. A title may have any.
+fn odd_character(mark: Str) -> Char? {
+  var found = List<Char>(), is_in_title = false
+  for c in mark.chars {
+    if c == '"' { is_in_title = not is_in_title }
+    if is_in_title or c is ' ' | '\t' | '\n' | '\r' { continue }
+    if c.is_space() or c.is_unsafe_to_print() or unicode.is_default_ignorable(c) { found.push(c) }
+  }
+
+  found.min_by(c => is_name_part(c))
 }
 
 const range_advice = "a range only follows a guessed amount, as in ~900 from 800 to 1,200 #tag"
@@ -303,6 +332,7 @@ fn Parser.rounded(edit self, mode: Round) -> Expression {
 
 // A comma between two digits is always part of the number.
 fn Parser.number(edit self, wanted: Str = "a number or a name") -> Figure {
+  refuse_stray_sign(@input)
   for sign in currency_signs {
     if @input.eat_token(sign) { break }
   }
@@ -317,7 +347,18 @@ fn Parser.number(edit self, wanted: Str = "a number or a name") -> Figure {
   _ = @input.eat("%")
   text = @input.text_since(start)
   if text.has(',') { @grouped_numbers += 1 }
-  Figure.read(text) else fail @input.error("{text} isn't a number like 1200, 1,200.50 or 7.5%")
+  number =
+    Figure.read(text) else fail @input.error("{text} isn't a number like 1200, 1,200.50 or 7.5%")
+  refuse_stray_sign(@input)
+  number
+}
+
+const sign_advice = "a currency sign goes straight before the digits, as in $800 or -$800"
+
+fn refuse_stray_sign(input: Scanner) {
+  if after_currency_sign(input.rest.trim_start()) is some(rest) and not starts_with_digit(rest) {
+    fail input.error(sign_advice)
+  }
 }
 
 fn is_name_part(c: Char) -> Bool {
