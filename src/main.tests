@@ -452,6 +452,40 @@ test "an end that doesn't divide evenly is weighed like any other" with scenario
   expect_weighing(text, "each", CommandResult { stdout })
 }
 
+test "each expense in a running balance is weighed" with scenarios {
+  text = printed([
+    `{b0 = 900}`,
+    `{e1 = ~20 from 15 to 30} {b1 = b0 - e1}`,
+    `{e2 = ~20 from 10 to 50} {b2 = b1 - e2}`,
+    `{e3 = ~20 from 15 to 30} {b3 = b2 - e3}`,
+  ])
+
+  stdout = printed([
+    `b3 is ~840, from 790 to 860`,
+    `  line 3: e2 moves it by 40, giving ~850 at 10 and ~810 at 50`,
+    `  line 2: e1 moves it by 15, giving ~845 at 15 and ~830 at 30`,
+    `  line 4: e3 moves it by 15, giving ~845 at 15 and ~830 at 30`,
+  ])
+
+  expect_weighing(text, "b3", CommandResult { stdout })
+}
+
+test "each receipt in a total is weighed at its own rate" with scenarios {
+  text = printed([
+    `{all = sum(#usd)}`,
+    `{e1 = ~50 from 40 to 60} {e1 / 0.9 #usd}`,
+    `{e2 = ~50 from 40 to 60} {e2 / 0.75 #usd}`,
+  ])
+
+  stdout = printed([
+    `all is ~122.2222…, from 97.7777 to 146.6667`,
+    `  line 3: e2 moves it by 26.6666…, giving ~108.8888… at 40 and ~135.5555… at 60`,
+    `  line 2: e1 moves it by 22.2222…, giving ~111.1111… at 40 and ~133.3333… at 60`,
+  ])
+
+  expect_weighing(text, "all", CommandResult { stdout })
+}
+
 const owing = `{tips = ~900 from 800 to 1,200} {bonus = ?} {owed = tips + bonus => 5}`
 
 test "a result that waits for a missing amount has nothing to weigh" with scenarios {
