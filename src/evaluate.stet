@@ -172,7 +172,7 @@ proof fn inputs_stay(inputs: [List<Size>], earlier: [Outcome], later: [Outcome])
   claim identical(inputs_among(inputs, later), inputs_among(inputs, earlier))
 }
 
-fn outcomes_of(inputs: [List<Size>], outcomes: [Outcome]) -> List<List<Outcome>> {
+pub fn outcomes_of(inputs: [List<Size>], outcomes: [Outcome]) -> List<List<Outcome>> {
   require inputs.all(group => group.all(input => input < outcomes.size))
   claim never panics
   claim identical(result, inputs_among(inputs, outcomes))

@@ -54,6 +54,8 @@ pub spec fn Outcome.follows_from(
 
 // The sum of a group whose outcomes are all numbers.
 pub spec fn exact_total(group: [Outcome]) -> Ratio {
+  claim result.bottom > 0
+
   some(:known(last, _)) = group.last() else return Ratio { top: 0, bottom: 1 }
   exact_total(group[..group.size - 1]).plus(last.ratio())
 }
@@ -122,7 +124,7 @@ pub fn work_out(at: Size, formula: Formula, inputs: [List<Outcome>]) -> Outcome 
   :known(value, guesses)
 }
 
-fn total(group: [Outcome]) -> Fraction {
+pub fn total(group: [Outcome]) -> Fraction {
   claim result.is_exactly(exact_total(group))
 
   var sum = Fraction.whole(Integer.from_int(0))

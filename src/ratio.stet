@@ -43,6 +43,38 @@ pub spec fn Ratio.rounded(self, rounding: Round) -> Ratio {
   Ratio { top: if is_down { below } else { below + 1 }, bottom: 1 }
 }
 
+// Whether it's as far from `a` to `b` as from `c` to `d`.
+pub spec fn are_same_moves(a: Ratio, b: Ratio, c: Ratio, d: Ratio) -> Bool {
+  a.bottom > 0
+    and b.bottom > 0
+    and c.bottom > 0
+    and d.bottom > 0
+    and b.plus(a.negated()).is_same(d.plus(c.negated()))
+}
+
+pub proof fn move_is_added(a: Ratio, b: Ratio, move: Ratio, c: Ratio, d: Ratio) {
+  require a.bottom > 0, c.bottom > 0, d.bottom > 0
+  require move.is_same(d.plus(c.negated())), b.is_same(a.plus(move))
+  claim are_same_moves(a, b, c, d)
+}
+
+pub proof fn moves_add_up(a: Ratio, b: Ratio, c: Ratio, d: Ratio, e: Ratio, f: Ratio, g: Ratio) {
+  require are_same_moves(a, b, d, e), are_same_moves(b, c, f, g)
+  claim are_same_moves(a, c, d.plus(f), e.plus(g))
+}
+
+pub proof fn same_ends(a: Ratio, b: Ratio, c: Ratio, d: Ratio) {
+  require are_same_moves(a, b, c, d), a.is_same(c)
+  claim b.is_same(d)
+
+  // Add each start back to its move.
+  spec ours = b.plus(a.negated()).plus(a)
+  spec theirs = d.plus(c.negated()).plus(c)
+  same_sums(b.plus(a.negated()), a, d.plus(c.negated()), c)
+  same_is_transitive(b, ours, theirs)
+  same_is_transitive(b, theirs, d)
+}
+
 // The lemmas below say that an answer doesn't depend on how its numbers are written, so the code is
 // free to cancel common factors.
 

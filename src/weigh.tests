@@ -38,6 +38,12 @@ test "a division by zero breaks a result, even on the way to it, but is no mista
   expect weigh(text, "all").mistakes.is_empty()
 }
 
+test "a total moves with each of its amounts that a guess moves, and breaks if one does" {
+  text = `{a = ~2 from 0 to 4 #x} {5 #x} {a / 3 #x} {b = sum(#x)} {8 / a #y} {a #y} {c = sum(#y)}`
+  expect weighed(text, "b")[1] == "a moves it by 5.3333…, giving ~5 at 0 and ~10.3333… at 4"
+  expect weighed(text, "c")[1] == "a can break it, giving error at 0 and ~6 at 4"
+}
+
 test "a move has a … only if its own digits never end" {
   expect weighed(`{a = ~2 from 1 to 4} {b = a / 3}`, "b") == [
     "b is ~0.6666…, from 0.3333 to 1.3334",

@@ -1,25 +1,52 @@
-// What one result would be if a guess were another amount. Only the marks between the two are
-// worked out again, since a result may rest on many guesses, in long notes.
+// What one result would be if a guess were another amount. A result may rest on many guesses, in
+// long notes, so only the marks between the two are worked out again, and only their numbers.
 import ./evaluate { Node }
 import ./figure { Figure }
-import ./outcome { Outcome }
+import ./formula { Formula }
+import ./fraction { Fraction }
+import ./outcome { Outcome, Problem }
+import ./ratio { Ratio }
+
+// An estimate, and what each reference in its formula comes to today.
+pub data Step { at: Size, totals: List<Fraction> }
+
+// An outcome without its guesses. Those are the same as today's, and there may be thousands.
+type Value = number(Fraction) | error(Problem)
 
 // The estimates that `goal` is or needs, each after those that it needs.
-pub fn steps_to(goal: Size, nodes: [Node], today: [Outcome]) -> List<Size> {
-  evaluate.with_all_needed(nodes, [goal]).filter(at => today[at].is_estimate())
+pub fn steps_to(goal: Size, nodes: [Node], today: [Outcome]) -> List<Step> {
+  claim every step in result { step.is_up_to_date(nodes, today) }
+
+  evaluate.with_all_needed(nodes, [goal]).filter(at => today[at].is_estimate()).map(at => {
+    :linked(_, inputs) = nodes[at] else panic("an estimate has a formula")
+    Step { at, totals: evaluate.outcomes_of(inputs, today).map(group => outcome.total(group)) }
+  })
 }
 
-// The outcome of `goal` if `guess`, which it rests on, were `amount`, and still a guess.
+pub spec fn Step.is_up_to_date(self, nodes: [Node], today: [Outcome]) -> Bool {
+  nodes.get(@at) is some(:linked(_, inputs)) and are_totals(@totals, inputs, today)
+}
+
+spec fn are_totals(totals: [Fraction], inputs: [List<Size>], outcomes: [Outcome]) -> Bool {
+  totals.size == inputs.size and every at, total in totals {
+    total.is_exactly(outcome.exact_total(evaluate.group_among(inputs[at], outcomes)))
+  }
+}
+
+// The outcome of `goal` if `guess` were `amount`, and still a guess. That's a plain amount which
+// the goal rests on.
 pub fn outcome_of(
   goal: Size,
-  steps: [Size],
+  steps: [Step],
   nodes: [Node],
   today: [Outcome],
   guess: Size,
   amount: Figure,
 ) -> Outcome {
   proved require evaluate.are_up_to_date(nodes, today)
-  require is_moved_by(today[goal], guess), is_moved_by(today[guess], guess)
+  proved require every step in steps { step.is_up_to_date(nodes, today) }
+  require is_moved_by(today[goal], guess)
+  require today[guess] is :known(_, own) and own == Set.of([guess])
 
   // It follows by a run's own rules, from outcomes that all do too.
   claim any tried: List<Outcome>, is_counted: List<Bool> {
@@ -28,10 +55,10 @@ pub fn outcome_of(
       and identical(tried[goal], result)
   }
 
-  var changed = Map<Size, Outcome>()
-  changed[guess] = :known(amount.fraction(), Set.of([guess]))
+  var changed = Map<Size, Value>()
+  changed[guess] = :number(amount.fraction())
   spec var tried: List<Outcome> = today
-  spec tried[guess] = changed[guess]
+  spec tried[guess] = changed[guess].with_guesses_of(today[guess])
   spec var is_counted = today.map(found => found is :known(_, _) and not found.rests_on(guess))
   spec is_counted[guess] = true
   prove every at in 0..nodes.size {
@@ -40,28 +67,32 @@ pub fn outcome_of(
     unmoved_marks_follow(at, nodes[at], today, guess, tried, is_counted)
   }
 
-  for at in steps {
+  for step in steps {
     invariant is_trial(nodes, guess, amount, tried, is_counted) and changed.has(guess)
+    invariant is_today_with(changed, today, tried)
     invariant every mark, found in today {
       if found.rests_on(guess) {
         is_counted[mark] == changed.has(mark)
-          and if changed.get(mark) is some(latest) { identical(tried[mark], latest) }
       } else {
-        is_counted[mark] == (found is :known(_, _)) and identical(tried[mark], found)
+        is_counted[mark] == (found is :known(_, _)) and not changed.has(mark)
       }
     }
 
-    if changed.has(at) or not is_moved_by(today[at], guess) { continue }
+    at = step.at
+    if not is_moved_by(today[at], guess) or changed.has(at) { continue }
     :linked(formula, inputs) = nodes[at] else panic("an estimate has a formula")
-    latest = inputs.map(group => group.map(input => latest_of(input, today, guess, changed)))
+    is_ready = inputs.all(group => {
+      group.all(input => changed.has(input) or not is_moved_by(today[input], guess))
+    })
+
+    if not is_ready { panic("the steps have each mark after those that it needs") }
     prove evaluate.is_up_to_date(at, nodes[at], today)
     prove are_counted(inputs, is_counted)
-    prove identical(latest, evaluate.inputs_among(inputs, tried))
-    changed[at] = outcome.work_out(at, formula, latest)
+    changed[at] = work_out(step, formula, inputs, today, changed, proof_only(tried))
 
     spec earlier = tried
     spec was_counted = is_counted
-    spec tried[at] = changed[at]
+    spec tried[at] = changed[at].with_guesses_of(today[at])
     spec is_counted[at] = true
     prove every mark in 0..nodes.size {
       if is_counted[mark] and mark != guess { follows(mark, nodes[mark], tried, is_counted) }
@@ -70,7 +101,158 @@ pub fn outcome_of(
     }
   }
 
-  latest_of(goal, today, guess, changed)
+  value = changed.get(goal) else panic("the steps end with the goal")
+  value.with_guesses_of(today[goal])
+}
+
+// Works out a step's formula again, now that some of its inputs have changed.
+fn work_out(
+  step: Step,
+  formula: Formula,
+  inputs: [List<Size>],
+  today: [Outcome],
+  changed: Map<Size, Value>,
+  tried: ProofOnly<List<Outcome>>,
+) -> Value {
+  proved require is_today_with(changed, today, tried) and are_totals(step.totals, inputs, today)
+  proved require today.get(step.at) is some(:known(_, _))
+    and today[step.at].follows_from(step.at, formula, evaluate.inputs_among(inputs, today))
+
+  spec latest = evaluate.inputs_among(inputs, tried)
+  claim result.with_guesses_of(today[step.at]).follows_from(step.at, formula, latest)
+
+  var totals = List<Fraction>()
+  for at, group in inputs {
+    invariant are_totals(totals, inputs[..at], tried)
+    invariant every done in inputs[..at] { are_known(done, tried) }
+
+    total =
+      moved_total(step.totals[at], group, today, changed, tried) else return :error(:inherited)
+    totals.push(total)
+  }
+
+  // Each input rests on the same guesses as it does today.
+  spec earlier = evaluate.inputs_among(inputs, today)
+  prove every at, group in latest {
+    every position, found in group {
+      every guess: Size {
+        found.rests_on(guess) == earlier[at][position].rests_on(guess)
+      }
+    }
+  }
+
+  number = formula.expression.value(totals) catch _ { return :error(:division_by_zero) }
+  :number(number)
+}
+
+// Moves today's total of a group by as much as its marks have moved, since adding them all up again
+// is slow. This is none if one of them is now an error.
+fn moved_total(
+  total: Fraction,
+  group: [Size],
+  today: [Outcome],
+  changed: Map<Size, Value>,
+  tried: ProofOnly<List<Outcome>>,
+) -> Fraction? {
+  spec before = evaluate.group_among(group, today)
+  spec after = evaluate.group_among(group, tried)
+
+  proved require is_today_with(changed, today, tried) and are_known(group, today)
+  proved require total.is_exactly(outcome.exact_total(before))
+
+  claim if result is some(moved) {
+    are_known(group, tried) and moved.is_exactly(outcome.exact_total(after))
+  } else {
+    any found in after { found is :error(_) }
+  }
+
+  var sum = total
+  for at, input in group {
+    invariant are_known(group[..at], tried)
+    invariant has_moved(total.ratio(), sum.ratio(), before[..at], after[..at])
+
+    spec so_far = sum
+    :known(was, _) = today[input] else panic("only numbers are added up")
+    if changed.get(input) is some(value) {
+      :number(number) = value else return none
+      if group.size == 1 { return number }
+      move = number.minus(was)
+      sum = sum.plus(move)
+      proof ratio.move_is_added(
+        so_far.ratio(),
+        sum.ratio(),
+        move.ratio(),
+        was.ratio(),
+        number.ratio(),
+      )
+    }
+
+    proof moves_add_up(
+      total.ratio(),
+      so_far.ratio(),
+      sum.ratio(),
+      before[..at + 1],
+      after[..at + 1],
+    )
+  }
+
+  proof ratio.same_ends(
+    total.ratio(),
+    sum.ratio(),
+    outcome.exact_total(before),
+    outcome.exact_total(after),
+  )
+  sum
+}
+
+// Whether it's as far from `start` to `end` as from the total of `before` to that of `after`.
+spec fn has_moved(start: Ratio, end: Ratio, before: [Outcome], after: [Outcome]) -> Bool {
+  ratio.are_same_moves(start, end, outcome.exact_total(before), outcome.exact_total(after))
+}
+
+proof fn moves_add_up(
+  start: Ratio,
+  middle: Ratio,
+  end: Ratio,
+  before: [Outcome],
+  after: [Outcome],
+) {
+  spec last = before.size - 1
+
+  require before.size > 0, after.size == before.size
+  require has_moved(start, middle, before[..last], after[..last])
+  require before[last] is :known(was, _)
+    and after[last] is :known(now, _)
+    and ratio.are_same_moves(middle, end, was.ratio(), now.ratio())
+
+  claim has_moved(start, end, before, after)
+
+  if before[last] is :known(was, _) and after[last] is :known(now, _) {
+    ratio.moves_add_up(
+      start,
+      middle,
+      end,
+      outcome.exact_total(before[..last]),
+      outcome.exact_total(after[..last]),
+      was.ratio(),
+      now.ratio(),
+    )
+  }
+}
+
+// Whether `tried` is today's outcomes, but for the estimates that have changed.
+spec fn is_today_with(changed: Map<Size, Value>, today: [Outcome], tried: [Outcome]) -> Bool {
+  tried.size == today.size and every mark, found in today {
+    if changed.get(mark) is some(value) {
+      found is :known(_, _) and identical(tried[mark], value.with_guesses_of(found))
+    } else {
+      identical(tried[mark], found)
+    }
+  }
+}
+
+spec fn are_known(group: [Size], outcomes: [Outcome]) -> Bool {
+  every input in group { outcomes.get(input) is some(:known(_, _)) }
 }
 
 // Whether, among the marks that are counted, the guess is `amount` and each other follows from the
@@ -147,9 +329,11 @@ proof fn inputs_stay(
   claim identical(evaluate.inputs_among(inputs, later), evaluate.inputs_among(inputs, earlier))
 }
 
-fn latest_of(at: Size, today: [Outcome], guess: Size, changed: Map<Size, Outcome>) -> Outcome {
-  if not is_moved_by(today[at], guess) { return today[at] }
-  changed.get(at) else panic("the steps have each mark after those that it needs")
+fn Value.with_guesses_of(self, found: Outcome) -> Outcome {
+  match self {
+    :number(number) => if found is :known(_, guesses) { :known(number, guesses) } else { found }
+    :error(problem) => :error(problem)
+  }
 }
 
 fn is_moved_by(found: Outcome, guess: Size) -> Bool {
