@@ -31,10 +31,23 @@ pub fn Fraction.new(numerator: Integer, denominator: Integer) -> Fraction {
   proved require denominator.value() > 0
   claim result.equals(numerator.value(), denominator.value())
 
-  factor = numerator.magnitude.gcd(denominator.magnitude).to_integer()
-  top = divide_exactly(numerator, factor) else panic("a common factor divides the numerator")
-  bottom = divide_exactly(denominator, factor) else panic("a common factor divides the denominator")
+  (top, bottom, _) = cancel(numerator, denominator)
   Fraction { numerator: top, denominator: bottom }
+}
+
+// Divides both by their greatest common factor, which it returns third. This is slow if both are
+// long, so the arithmetic below cancels before it multiplies. Its answers are then in their lowest
+// terms already.
+fn cancel(top: Integer, bottom: Integer) -> (Integer, Integer, Integer) {
+  proved require bottom.value() > 0
+  claim result.0.value() * result.2.value() == top.value()
+  claim result.1.value() * result.2.value() == bottom.value()
+  claim result.1.value() > 0 and result.2.value() > 0
+
+  factor = top.magnitude.gcd(bottom.magnitude).to_integer()
+  above = divide_exactly(top, factor) else panic("a common factor divides the numerator")
+  below = divide_exactly(bottom, factor) else panic("a common factor divides the denominator")
+  (above, below, factor)
 }
 
 // Returns none if there would be a remainder.
@@ -55,10 +68,18 @@ pub fn Fraction.negated(self) -> Fraction {
 pub fn Fraction.plus(self, other: Fraction) -> Fraction {
   claim result.equals(@top() * other.bottom() + other.top() * @bottom(), @bottom() * other.bottom())
 
-  Fraction(
-    @numerator.mul(other.denominator).add(other.numerator.mul(@denominator)),
-    @denominator.mul(other.denominator),
-  )
+  // With short denominators, as in most notes, it's quicker to cancel just once.
+  if @denominator.magnitude.limbs.size == 1 and other.denominator.magnitude.limbs.size == 1 {
+    return Fraction(
+      @numerator.mul(other.denominator).add(other.numerator.mul(@denominator)),
+      @denominator.mul(other.denominator),
+    )
+  }
+
+  // Only a factor that the denominators share can cancel with the sum.
+  (ours, theirs, shared) = cancel(@denominator, other.denominator)
+  (numerator, left, _) = cancel(@numerator.mul(theirs).add(other.numerator.mul(ours)), shared)
+  Fraction { numerator, denominator: ours.mul(theirs.mul(left)) }
 }
 
 pub fn Fraction.minus(self, other: Fraction) -> Fraction {
@@ -70,7 +91,9 @@ pub fn Fraction.minus(self, other: Fraction) -> Fraction {
 pub fn Fraction.times(self, other: Fraction) -> Fraction {
   claim result.equals(@top() * other.top(), @bottom() * other.bottom())
 
-  Fraction(@numerator.mul(other.numerator), @denominator.mul(other.denominator))
+  (our_top, their_bottom, _) = cancel(@numerator, other.denominator)
+  (their_top, our_bottom, _) = cancel(other.numerator, @denominator)
+  Fraction { numerator: our_top.mul(their_top), denominator: our_bottom.mul(their_bottom) }
 }
 
 pub fn Fraction.divided_by(self, other: Fraction) -> Fraction? {
@@ -80,9 +103,8 @@ pub fn Fraction.divided_by(self, other: Fraction) -> Fraction? {
   }
 
   if other.numerator.is_zero() { return none }
-  top = @numerator.mul(other.denominator)
-  bottom = @denominator.mul(other.numerator)
-  if bottom.negative { Fraction(top.neg(), bottom.neg()) } else { Fraction(top, bottom) }
+  numerator = if other.numerator.negative { other.denominator.neg() } else { other.denominator }
+  @times(Fraction { numerator, denominator: other.numerator.abs() })
 }
 
 pub fn Fraction.is_below(self, other: Fraction) -> Bool {

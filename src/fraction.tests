@@ -5,6 +5,16 @@ fn ratio(top: Int, bottom: Int) -> Fraction {
     else panic("the tests don't divide by zero here")
 }
 
+fn reduced(top: Integer, bottom: Integer) -> Fraction {
+  if bottom.sign() <= 0 { panic("the tests give a positive denominator here") }
+  Fraction(top, bottom)
+}
+
+// Small numbers with many factors in common, and one that's too long for an Int.
+fn each_denominator() -> Integer {
+  Integer.from_int(each(1, 4, 6, 9)).mul(Integer.from_int(10).pow(each(0, 25)))
+}
+
 test "tenths add up exactly" { expect ratio(1, 10).plus(ratio(2, 10)) == ratio(3, 10) }
 
 test "a division can be undone" (top: Int, bottom: Int) {
@@ -15,6 +25,17 @@ test "a division can be undone" (top: Int, bottom: Int) {
 
 test "a sum can be undone, however large it is" (a: Int, b: Int) {
   expect ratio(a, 3).plus(ratio(b, 7)).minus(ratio(b, 7)) == ratio(a, 3)
+}
+
+test "each answer is in its lowest terms" {
+  (a, b) = (Integer.from_int(each(-3, 0, 1, 2, 5)), each_denominator())
+  (c, d) = (Integer.from_int(each(-5, -1, 0, 3, 4)), each_denominator())
+  (x, y) = (reduced(a, b), reduced(c, d))
+  expect x.plus(y) == reduced(a.mul(d).add(c.mul(b)), b.mul(d))
+  expect x.times(y) == reduced(a.mul(c), b.mul(d))
+  if not c.is_zero() {
+    expect x.divided_by(y) == reduced(a.mul(d).mul_int(c.sign()), b.mul(c.abs()))
+  }
 }
 
 test "fractions are ordered by value" {
