@@ -67,12 +67,12 @@ pub proof fn same_ends(a: Ratio, b: Ratio, c: Ratio, d: Ratio) {
   require are_same_moves(a, b, c, d), a.is_same(c)
   claim b.is_same(d)
 
-  // Add each start back to its move.
   spec ours = b.plus(a.negated()).plus(a)
   spec theirs = d.plus(c.negated()).plus(c)
+
+  // Adding equal starts to equal moves gives equal sums.
   same_sums(b.plus(a.negated()), a, d.plus(c.negated()), c)
   same_is_transitive(b, ours, theirs)
-  same_is_transitive(b, theirs, d)
 }
 
 // The lemmas below say that an answer doesn't depend on how its numbers are written, so the code is

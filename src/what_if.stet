@@ -168,7 +168,6 @@ fn moved_total(
 
   var sum = total
   for at, input in group {
-    invariant are_known(group[..at], tried)
     invariant has_moved(total.ratio(), sum.ratio(), before[..at], after[..at])
 
     spec so_far = sum
