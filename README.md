@@ -232,6 +232,7 @@ libraries' own claims.
 - How far `--weigh` says that a guess moves a result, and the order of its lines.
 - That `--dry-run` and `--weigh` choose the code that writes nothing.
 - That a second run changes nothing.
+- That a run keeps a save or a change of permissions, and leaves alone notes that are being written.
 - That the right results, `~`, `…`, bounds and guesses reach the report and `--weigh`'s lines.
 - The rest of the report, the messages about mistakes and the exit codes.
 
