@@ -1,9 +1,5 @@
 # Notes
 
-## Open questions about the spec
-- Should `~-800-200` be refused as a range with a dash, like `~800-1,200`? The ticket lets those numbers
-  have a currency sign or `%`, and says that everything else subtracts. So with a minus sign, it does.
-
 ## Rules that must always hold
 1. Our own words are never changed or lost, within the limits that README.md gives, even while
    another program is writing them. Only the result at the end of a mark is rewritten.
