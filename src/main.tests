@@ -507,6 +507,151 @@ test "notes that are refused aren't weighed" with scenarios {
   })
 }
 
+const giving = printed([
+  `# Giving`,
+  `We gave {250 #gift} and about {plate = ~120.50 #gift}, and {40 #gfit} by check \{no. 12\}.`,
+  `That makes {gifts = sum(#gift here) => 250}.`,
+  `With {levy = ?}, it comes to {all = gifts + levy => 300}.`,
+])
+
+test "a dry run, a run and a second run all say what isn't final" with scenarios {
+  changed =
+    printed([`Changed:`, `  line 3: gifts is ~370.50 (was 250)`, `  line 4: all is ? (was 300)`])
+  not_final = printed([
+    "",
+    `Guesses:`,
+    `  line 2: plate = ~120.50 #gift`,
+    "",
+    `Results that rest on guesses:`,
+    `  line 3: gifts is ~370.50, resting on plate (line 2)`,
+    "",
+    `Missing amounts:`,
+    `  line 4: levy`,
+    "",
+    `Results that wait for missing amounts:`,
+    `  line 4: all needs levy (line 4)`,
+    "",
+    `Tagged, but in no total of that tag:`,
+    `  line 2: #gfit on {40 #gfit}`,
+  ])
+
+  saved = giving.replace("=> 250", "=> ~370.50").replace("=> 300", "=> ?")
+  with_notes(giving, () => {
+    expect run_command("--dry-run notes") == CommandResult {
+      stdout: changed + not_final + "\nThis was a dry run, so nothing was saved.\n",
+    }
+
+    expect read_file("notes") == giving
+    expect run_command("notes") == CommandResult { stdout: changed + not_final }
+    expect read_file("notes") == saved
+    expect run_command("notes") == CommandResult { stdout: "No result changed.\n" + not_final }
+    expect read_file("notes") == saved
+  })
+}
+
+test "a title that fits two sections spoils only its own total" with scenarios {
+  text = "# Ann\r\n## Work\r\n\{100 #pay}\r\n## Home\r\n\{20 #pay}\r\n"
+    + "# Bob\r\n## Work\r\n\{3 #pay}\r\n# Sums\r\n"
+    + `{a = sum(#pay in "ann")} {b = sum(#pay in "Bob" / "Work")} {c = sum(#pay in "Work")}`
+    + "\r\n"
+  with_notes(text, () => {
+    expect run_command("notes") == CommandResult {
+      exit_code: 1,
+      stdout: printed([
+        `Changed:`,
+        `  line 10: a is 120 (new)`,
+        `  line 10: b is 3 (new)`,
+        `  line 10: c is error (new)`,
+      ]),
+      stderr: "notes:10: can't work out c: \"Work\" could be the section on line 2 or 7\n",
+    }
+  })
+}
+
+test "each rounding goes its own way, and a dash after a guessed loss subtracts" with scenarios {
+  text = printed([
+    `{a = round(-2.5)} {b = round_up(2,001 to 50)} {c = round_down(-149.99 to 50)} {d = round(1.005 to 0.01)}`,
+    `{e = ~-800-200}`,
+  ])
+
+  expect_report(text, printed([
+    `Changed:`,
+    `  line 1: a is -3 (new)`,
+    `  line 1: b is 2,050 (new)`,
+    `  line 1: c is -100 (new)`,
+    `  line 1: d is 1.01 (new)`,
+    `  line 2: e is ~-1,000 (new)`,
+    "",
+    `Guesses:`,
+    `  line 2: e = ~-800-200`,
+    "",
+    `Results that rest on guesses:`,
+    `  line 2: e is ~-1,000, resting on e (line 2)`,
+  ]))
+}
+
+test "what needs a circle is an error, even if it also needs a missing amount" with scenarios {
+  text = printed([`{a = b + 1 => 5} {b = a}`, `{c = a + gap} {gap = ?} {d = 2 * 3}`])
+  with_notes(text, () => {
+    expect run_command("notes") == CommandResult {
+      exit_code: 1,
+      stdout: printed([
+        `Changed:`,
+        `  line 1: a is error (was 5)`,
+        `  line 1: b is error (new)`,
+        `  line 2: c is error (new)`,
+        `  line 2: d is 6 (new)`,
+        "",
+        `Missing amounts:`,
+        `  line 2: gap`,
+      ]),
+      stderr: printed([
+        `notes:1: can't work out a: it depends on itself`,
+        `notes:1: can't work out b: it depends on itself`,
+      ]),
+    }
+  })
+}
+
+test "a guess is weighed along every way that it reaches a result" with scenarios {
+  text = printed([
+    `{pay = ~600 from 300 to 900 #in} {round(pay / 7) #in} {50 #in}`,
+    `{net = sum(#in) - pay / 2}`,
+  ])
+
+  stdout = printed([
+    `net is ~436, from -57 to 929`,
+    `  line 1: pay moves it by 386, giving ~243 at 300 and ~629 at 900`,
+  ])
+
+  expect_weighing(text, "net", CommandResult { stdout })
+}
+
+test "a name that's given twice is refused, whatever its capitals" with scenarios {
+  expect_refusal("The rent was \{Rent = 900},\nand then \{rent = 950}, so \{rent * 12}.\n", [
+    "2: rent is already the name of the mark on line 1",
+  ])
+}
+
+test "the mistakes on one line keep their order" with scenarios {
+  expect_refusal(`{a => 1} {b = 2} {b = ? => 3} {c = ? => 4}`, [
+    "1: b is missing but shows 3, so put that number in place of the ?, or delete it",
+    "1: b is already the name of the mark on line 1",
+    "1: c is missing but shows 4, so put that number in place of the ?, or delete it",
+    `1: nothing is named a, so write {a = 1} if that's its amount, or correct the name`,
+  ])
+}
+
+test "a mark that can't be read keeps its place among the mistakes on its line" with scenarios {
+  expect_refusal(`{b = 1} {1 +} {b = 2} {(5)} {c = ? => 4} }`, [
+    "1: expected a number or a name before the }",
+    "1: b is already the name of the mark on line 1",
+    "1: write a loss as -500, and not as (500)",
+    "1: c is missing but shows 4, so put that number in place of the ?, or delete it",
+    `1: this } closes nothing (for a plain brace, write \})`,
+  ])
+}
+
 test "every mistake is printed, and gives the same exit code in a dry run" with scenarios {
   with_notes("\{a}\n\{1 / 0}", () => {
     run = run_command(each("notes", "-n notes"))
