@@ -29,13 +29,13 @@ pub fn weigh(text: Str, name: Str) -> Report fails Unreadable | UnknownName {
   heading = report.statement(marks[goal], outcomes[goal].text(), bounded.get(goal)) + "\n"
   :known(today, guesses) = outcomes[goal] else return Report { summary: heading, mistakes }
 
-  steps = what_if.steps_to(goal, nodes, outcomes)
+  estimates = what_if.estimates_behind(goal, nodes, outcomes)
   var lines = guesses.keys().sorted().map(guess => {
     start = "  line {marks[guess].line}: {marks[guess].label()}"
     Range { low, high } = marks[guess].range
       else return Line { weight: :no_range, text: "{start} has no range\n" }
-    at_low = what_if.outcome_of(goal, steps, nodes, outcomes, guess, low.figure)
-    at_high = what_if.outcome_of(goal, steps, nodes, outcomes, guess, high.figure)
+    at_low = what_if.outcome_of(goal, estimates, nodes, outcomes, guess, low.figure)
+    at_high = what_if.outcome_of(goal, estimates, nodes, outcomes, guess, high.figure)
     giving = "giving {at_low.text()} at {low.source} and {at_high.text()} at {high.source}"
     distance = move(today, at_low, at_high)
       else return Line { weight: :breaks, text: "{start} can break it, {giving}\n" }

@@ -1,5 +1,7 @@
 // What one result would be if a guess were another amount. A result may rest on many guesses, in
 // long notes, so only the marks between the two are worked out again, and only their numbers.
+part proofs/what_if
+
 import ./evaluate { Node }
 import ./figure { Figure }
 import ./formula { Formula }
@@ -8,43 +10,33 @@ import ./outcome { Outcome, Problem }
 import ./ratio { Ratio }
 
 // An estimate, and what each reference in its formula comes to today.
-pub data Step { at: Size, totals: List<Fraction> }
+pub data Estimate { at: Size, totals: List<Fraction> }
 
 // An outcome without its guesses. Those are the same as today's, and there may be thousands.
 type Value = number(Fraction) | error(Problem)
 
 // The estimates that `goal` is or needs, each after those that it needs.
-pub fn steps_to(goal: Size, nodes: [Node], today: [Outcome]) -> List<Step> {
-  claim every step in result { step.is_up_to_date(nodes, today) }
+pub fn estimates_behind(goal: Size, nodes: [Node], today: [Outcome]) -> List<Estimate> {
+  claim every estimate in result { estimate.is_up_to_date(nodes, today) }
 
   evaluate.with_all_needed(nodes, [goal]).filter(at => today[at].is_estimate()).map(at => {
     :linked(_, inputs) = nodes[at] else panic("an estimate has a formula")
-    Step { at, totals: evaluate.outcomes_of(inputs, today).map(group => outcome.total(group)) }
+    Estimate { at, totals: evaluate.outcomes_of(inputs, today).map(group => outcome.total(group)) }
   })
-}
-
-pub spec fn Step.is_up_to_date(self, nodes: [Node], today: [Outcome]) -> Bool {
-  nodes.get(@at) is some(:linked(_, inputs)) and are_totals(@totals, inputs, today)
-}
-
-spec fn are_totals(totals: [Fraction], inputs: [List<Size>], outcomes: [Outcome]) -> Bool {
-  totals.size == inputs.size and every at, total in totals {
-    total.is_exactly(outcome.exact_total(evaluate.group_among(inputs[at], outcomes)))
-  }
 }
 
 // The outcome of `goal` if `guess` were `amount`, and still a guess. That's a plain amount which
 // the goal rests on.
 pub fn outcome_of(
   goal: Size,
-  steps: [Step],
+  estimates: [Estimate],
   nodes: [Node],
   today: [Outcome],
   guess: Size,
   amount: Figure,
 ) -> Outcome {
   proved require evaluate.are_up_to_date(nodes, today)
-  proved require every step in steps { step.is_up_to_date(nodes, today) }
+  proved require every estimate in estimates { estimate.is_up_to_date(nodes, today) }
   require is_moved_by(today[goal], guess)
   require today[guess] is :known(_, own) and own == Set.of([guess])
 
@@ -67,7 +59,7 @@ pub fn outcome_of(
     unmoved_marks_follow(at, nodes[at], today, guess, tried, is_counted)
   }
 
-  for step in steps {
+  for estimate in estimates {
     invariant is_trial(nodes, guess, amount, tried, is_counted) and changed.has(guess)
     invariant is_today_with(changed, today, tried)
     invariant every mark, found in today {
@@ -78,17 +70,18 @@ pub fn outcome_of(
       }
     }
 
-    at = step.at
+    at = estimate.at
     if not is_moved_by(today[at], guess) or changed.has(at) { continue }
     :linked(formula, inputs) = nodes[at] else panic("an estimate has a formula")
     is_ready = inputs.all(group => {
       group.all(input => changed.has(input) or not is_moved_by(today[input], guess))
     })
 
-    if not is_ready { panic("the steps have each mark after those that it needs") }
+    if not is_ready { panic("each estimate comes after those that it needs") }
+
     prove evaluate.is_up_to_date(at, nodes[at], today)
     prove are_counted(inputs, is_counted)
-    changed[at] = work_out(step, formula, inputs, today, changed, proof_only(tried))
+    changed[at] = new_value(estimate, formula, inputs, today, changed, proof_only(tried))
 
     spec earlier = tried
     spec was_counted = is_counted
@@ -97,29 +90,31 @@ pub fn outcome_of(
     prove every mark in 0..nodes.size {
       if is_counted[mark] and mark != guess { follows(mark, nodes[mark], tried, is_counted) }
     } by {
-      if nodes[mark] is :linked(_, theirs) { inputs_stay(theirs, was_counted, earlier, tried) }
+      if nodes[mark] is :linked(_, theirs) {
+        counted_inputs_are_kept(theirs, was_counted, earlier, tried)
+      }
     }
   }
 
-  value = changed.get(goal) else panic("the steps end with the goal")
+  value = changed.get(goal) else panic("the estimates end with the goal")
   value.with_guesses_of(today[goal])
 }
 
-// Works out a step's formula again, now that some of its inputs have changed.
-fn work_out(
-  step: Step,
+// Works out an estimate's formula again, now that some of its inputs have changed.
+fn new_value(
+  estimate: Estimate,
   formula: Formula,
   inputs: [List<Size>],
   today: [Outcome],
   changed: Map<Size, Value>,
   tried: ProofOnly<List<Outcome>>,
 ) -> Value {
-  proved require is_today_with(changed, today, tried) and are_totals(step.totals, inputs, today)
-  proved require today.get(step.at) is some(:known(_, _))
-    and today[step.at].follows_from(step.at, formula, evaluate.inputs_among(inputs, today))
+  proved require is_today_with(changed, today, tried) and are_totals(estimate.totals, inputs, today)
+  proved require today.get(estimate.at) is some(:known(_, _))
+    and today[estimate.at].follows_from(estimate.at, formula, evaluate.inputs_among(inputs, today))
 
   spec latest = evaluate.inputs_among(inputs, tried)
-  claim result.with_guesses_of(today[step.at]).follows_from(step.at, formula, latest)
+  claim result.with_guesses_of(today[estimate.at]).follows_from(estimate.at, formula, latest)
 
   var totals = List<Fraction>()
   for at, group in inputs {
@@ -127,7 +122,7 @@ fn work_out(
     invariant every done in inputs[..at] { are_known(done, tried) }
 
     total =
-      moved_total(step.totals[at], group, today, changed, tried) else return :error(:inherited)
+      moved_total(estimate.totals[at], group, today, changed, tried) else return :error(:inherited)
     totals.push(total)
   }
 
@@ -174,6 +169,9 @@ fn moved_total(
     :known(was, _) = today[input] else panic("only numbers are added up")
     if changed.get(input) is some(value) {
       :number(number) = value else return none
+
+      // A name's total is just its number. Subtracting and adding would give the same, but slowly
+      // if its digits are long.
       if group.size == 1 { return number }
       move = number.minus(was)
       sum = sum.plus(move)
@@ -186,7 +184,7 @@ fn moved_total(
       )
     }
 
-    proof moves_add_up(
+    proof total_moves_with_last_mark(
       total.ratio(),
       so_far.ratio(),
       sum.ratio(),
@@ -202,130 +200,6 @@ fn moved_total(
     outcome.exact_total(after),
   )
   sum
-}
-
-// Whether it's as far from `start` to `end` as from the total of `before` to that of `after`.
-spec fn has_moved(start: Ratio, end: Ratio, before: [Outcome], after: [Outcome]) -> Bool {
-  ratio.are_same_moves(start, end, outcome.exact_total(before), outcome.exact_total(after))
-}
-
-proof fn moves_add_up(
-  start: Ratio,
-  middle: Ratio,
-  end: Ratio,
-  before: [Outcome],
-  after: [Outcome],
-) {
-  spec last = before.size - 1
-
-  require before.size > 0, after.size == before.size
-  require has_moved(start, middle, before[..last], after[..last])
-  require before[last] is :known(was, _)
-    and after[last] is :known(now, _)
-    and ratio.are_same_moves(middle, end, was.ratio(), now.ratio())
-
-  claim has_moved(start, end, before, after)
-
-  if before[last] is :known(was, _) and after[last] is :known(now, _) {
-    ratio.moves_add_up(
-      start,
-      middle,
-      end,
-      outcome.exact_total(before[..last]),
-      outcome.exact_total(after[..last]),
-      was.ratio(),
-      now.ratio(),
-    )
-  }
-}
-
-// Whether `tried` is today's outcomes, but for the estimates that have changed.
-spec fn is_today_with(changed: Map<Size, Value>, today: [Outcome], tried: [Outcome]) -> Bool {
-  tried.size == today.size and every mark, found in today {
-    if changed.get(mark) is some(value) {
-      found is :known(_, _) and identical(tried[mark], value.with_guesses_of(found))
-    } else {
-      identical(tried[mark], found)
-    }
-  }
-}
-
-spec fn are_known(group: [Size], outcomes: [Outcome]) -> Bool {
-  every input in group { outcomes.get(input) is some(:known(_, _)) }
-}
-
-// Whether, among the marks that are counted, the guess is `amount` and each other follows from the
-// rest. The marks that aren't counted are ones that none of those needs.
-spec fn is_trial(
-  nodes: [Node],
-  guess: Size,
-  amount: Figure,
-  tried: [Outcome],
-  is_counted: [Bool],
-) -> Bool {
-  tried.size == nodes.size
-    and is_counted.size == nodes.size
-    and tried.get(guess) is some(:known(number, guesses))
-    and number.is_exactly(amount.ratio())
-    and (every other: Size { guesses.has(other) == (other == guess) })
-    and every at in 0..nodes.size {
-      if is_counted[at] and at != guess { follows(at, nodes[at], tried, is_counted) }
-    }
-}
-
-spec fn follows(at: Size, node: Node, tried: [Outcome], is_counted: [Bool]) -> Bool {
-  node is :linked(formula, inputs)
-    and are_counted(inputs, is_counted)
-    and tried.get(at) is some(found)
-    and found.follows_from(at, formula, evaluate.inputs_among(inputs, tried))
-}
-
-spec fn are_counted(inputs: [List<Size>], is_counted: [Bool]) -> Bool {
-  every group in inputs {
-    every input in group { is_counted.get(input) == true }
-  }
-}
-
-// A number that doesn't rest on the guess needs only others that don't.
-proof fn unmoved_marks_follow(
-  at: Size,
-  node: Node,
-  today: [Outcome],
-  guess: Size,
-  tried: [Outcome],
-  is_counted: [Bool],
-) {
-  require at < today.size, tried.size == today.size, is_counted.size == today.size
-  require evaluate.is_up_to_date(at, node, today)
-  require today[at] is :known(_, _) and not today[at].rests_on(guess)
-  require every mark, found in today {
-    if found is :known(_, _) and not found.rests_on(guess) {
-      is_counted[mark] and identical(tried[mark], found)
-    }
-  }
-
-  claim follows(at, node, tried, is_counted)
-
-  if node is :linked(_, inputs) {
-    spec is_unmoved = today.map(found => found is :known(_, _) and not found.rests_on(guess))
-    inputs_stay(inputs, is_unmoved, today, tried)
-  }
-}
-
-proof fn inputs_stay(
-  inputs: [List<Size>],
-  is_counted: [Bool],
-  earlier: [Outcome],
-  later: [Outcome],
-) {
-  require are_counted(inputs, is_counted),
-    earlier.size == is_counted.size,
-    later.size == earlier.size
-  require every at, found in earlier {
-    if is_counted[at] { identical(later[at], found) }
-  }
-
-  claim identical(evaluate.inputs_among(inputs, later), evaluate.inputs_among(inputs, earlier))
 }
 
 fn Value.with_guesses_of(self, found: Outcome) -> Outcome {
