@@ -1,5 +1,8 @@
-// What one result would be if a guess were another amount. A result may rest on many guesses, in
-// long notes, so only the marks between the two are worked out again, and only their numbers.
+// What one result would be if a guess were another amount.
+//
+// To try a guess, give it the other amount, and work out again each estimate that rests on it, in
+// order. A result may rest on thousands of guesses that are each tried twice, so everything else is
+// kept from today's run.
 part proofs/what_if
 
 import ./evaluate { Node }
@@ -9,21 +12,11 @@ import ./fraction { Fraction }
 import ./outcome { Outcome, Problem }
 import ./ratio { Ratio }
 
-// An estimate, and what each reference in its formula comes to today.
+// A mark that rests on a guess, and what each reference in its formula comes to today.
 pub data Estimate { at: Size, totals: List<Fraction> }
 
 // An outcome without its guesses. Those are the same as today's, and there may be thousands.
 type Value = number(Fraction) | error(Problem)
-
-// The estimates that `goal` is or needs, each after those that it needs.
-pub fn estimates_behind(goal: Size, nodes: [Node], today: [Outcome]) -> List<Estimate> {
-  claim every estimate in result { estimate.is_up_to_date(nodes, today) }
-
-  evaluate.with_all_needed(nodes, [goal]).filter(at => today[at].is_estimate()).map(at => {
-    :linked(_, inputs) = nodes[at] else panic("an estimate has a formula")
-    Estimate { at, totals: evaluate.outcomes_of(inputs, today).map(group => outcome.total(group)) }
-  })
-}
 
 // The outcome of `goal` if `guess` were `amount`, and still a guess. That's a plain amount which
 // the goal rests on.
@@ -49,26 +42,9 @@ pub fn outcome_of(
 
   var changed = Map<Size, Value>()
   changed[guess] = :number(amount.fraction())
-  spec var tried: List<Outcome> = today
-  spec tried[guess] = changed[guess].with_guesses_of(today[guess])
-  spec var is_counted = today.map(found => found is :known(_, _) and not found.rests_on(guess))
-  spec is_counted[guess] = true
-  prove every at in 0..nodes.size {
-    if is_counted[at] and at != guess { follows(at, nodes[at], tried, is_counted) }
-  } by {
-    unmoved_marks_follow(at, nodes[at], today, guess, tried, is_counted)
-  }
-
+  proof trial_begins(nodes, today, guess, amount, changed)
   for estimate in estimates {
-    invariant is_trial(nodes, guess, amount, tried, is_counted) and changed.has(guess)
-    invariant is_today_with(changed, today, tried)
-    invariant every mark, found in today {
-      if found.rests_on(guess) {
-        is_counted[mark] == changed.has(mark)
-      } else {
-        is_counted[mark] == (found is :known(_, _)) and not changed.has(mark)
-      }
-    }
+    invariant is_under_way(nodes, today, guess, amount, changed)
 
     at = estimate.at
     if not is_moved_by(today[at], guess) or changed.has(at) { continue }
@@ -78,26 +54,23 @@ pub fn outcome_of(
     })
 
     if not is_ready { panic("each estimate comes after those that it needs") }
-
-    prove evaluate.is_up_to_date(at, nodes[at], today)
-    prove are_counted(inputs, is_counted)
-    changed[at] = new_value(estimate, formula, inputs, today, changed, proof_only(tried))
-
-    spec earlier = tried
-    spec was_counted = is_counted
-    spec tried[at] = changed[at].with_guesses_of(today[at])
-    spec is_counted[at] = true
-    prove every mark in 0..nodes.size {
-      if is_counted[mark] and mark != guess { follows(mark, nodes[mark], tried, is_counted) }
-    } by {
-      if nodes[mark] is :linked(_, theirs) {
-        counted_inputs_are_kept(theirs, was_counted, earlier, tried)
-      }
-    }
+    spec earlier = changed
+    changed[at] = new_value(estimate, formula, inputs, today, changed)
+    proof trial_goes_on(nodes, today, guess, amount, earlier, changed, at)
   }
 
   value = changed.get(goal) else panic("the estimates end with the goal")
   value.with_guesses_of(today[goal])
+}
+
+// The estimates that `goal` is or needs, each after those that it needs.
+pub fn estimates_behind(goal: Size, nodes: [Node], today: [Outcome]) -> List<Estimate> {
+  claim every estimate in result { estimate.is_up_to_date(nodes, today) }
+
+  evaluate.with_all_needed(nodes, [goal]).filter(at => today[at].is_estimate()).map(at => {
+    :linked(_, inputs) = nodes[at] else panic("an estimate has a formula")
+    Estimate { at, totals: evaluate.outcomes_of(inputs, today).map(group => outcome.total(group)) }
+  })
 }
 
 // Works out an estimate's formula again, now that some of its inputs have changed.
@@ -107,35 +80,26 @@ fn new_value(
   inputs: [List<Size>],
   today: [Outcome],
   changed: Map<Size, Value>,
-  tried: ProofOnly<List<Outcome>>,
 ) -> Value {
-  proved require is_today_with(changed, today, tried) and are_totals(estimate.totals, inputs, today)
-  proved require today.get(estimate.at) is some(:known(_, _))
-    and today[estimate.at].follows_from(estimate.at, formula, evaluate.inputs_among(inputs, today))
-
+  spec at = estimate.at
+  spec tried = with_changes(today, changed)
   spec latest = evaluate.inputs_among(inputs, tried)
-  claim result.with_guesses_of(today[estimate.at]).follows_from(estimate.at, formula, latest)
+
+  proved require are_totals(estimate.totals, inputs, today) and today.get(at) is some(:known(_, _))
+  proved require today[at].follows_from(at, formula, evaluate.inputs_among(inputs, today))
+
+  claim result.with_guesses_of(today[at]).follows_from(at, formula, latest)
 
   var totals = List<Fraction>()
-  for at, group in inputs {
-    invariant are_totals(totals, inputs[..at], tried)
-    invariant every done in inputs[..at] { are_known(done, tried) }
+  for done, group in inputs {
+    invariant are_totals(totals, inputs[..done], tried)
+    invariant every earlier in inputs[..done] { are_known(earlier, tried) }
 
-    total =
-      moved_total(estimate.totals[at], group, today, changed, tried) else return :error(:inherited)
+    total = moved_total(estimate.totals[done], group, today, changed) else return :error(:inherited)
     totals.push(total)
   }
 
-  // Each input rests on the same guesses as it does today.
-  spec earlier = evaluate.inputs_among(inputs, today)
-  prove every at, group in latest {
-    every position, found in group {
-      every guess: Size {
-        found.rests_on(guess) == earlier[at][position].rests_on(guess)
-      }
-    }
-  }
-
+  proof guesses_are_kept(inputs, today, changed)
   number = formula.expression.value(totals) catch _ { return :error(:division_by_zero) }
   :number(number)
 }
@@ -147,12 +111,12 @@ fn moved_total(
   group: [Size],
   today: [Outcome],
   changed: Map<Size, Value>,
-  tried: ProofOnly<List<Outcome>>,
 ) -> Fraction? {
+  spec tried = with_changes(today, changed)
   spec before = evaluate.group_among(group, today)
   spec after = evaluate.group_among(group, tried)
 
-  proved require is_today_with(changed, today, tried) and are_known(group, today)
+  proved require are_known(group, today)
   proved require total.is_exactly(outcome.exact_total(before))
 
   claim if result is some(moved) {
@@ -163,7 +127,7 @@ fn moved_total(
 
   var sum = total
   for at, input in group {
-    invariant has_moved(total.ratio(), sum.ratio(), before[..at], after[..at])
+    invariant has_moved(total, sum, before[..at], after[..at])
 
     spec so_far = sum
     :known(was, _) = today[input] else panic("only numbers are added up")
@@ -184,21 +148,10 @@ fn moved_total(
       )
     }
 
-    proof total_moves_with_last_mark(
-      total.ratio(),
-      so_far.ratio(),
-      sum.ratio(),
-      before[..at + 1],
-      after[..at + 1],
-    )
+    proof total_moves_with_last_mark(total, so_far, sum, before[..at + 1], after[..at + 1])
   }
 
-  proof ratio.same_ends(
-    total.ratio(),
-    sum.ratio(),
-    outcome.exact_total(before),
-    outcome.exact_total(after),
-  )
+  proof moved_total_is_exact(total, sum, before, after)
   sum
 }
 
