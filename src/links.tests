@@ -17,7 +17,7 @@ fn total(formula: Str, after_line: Size = 9) -> Text {
   var lines = copy household
   lines.insert(after_line, "\{{formula}}")
   refreshed = refresh.refresh(lines.join("\n"))
-  if refreshed.mistakes.first() is some(mistake) {
+  if refreshed.report.mistakes.first() is some(mistake) {
     return mistake.message.cut_text(": ").1 else panic("there is no reason")
   }
 
@@ -68,5 +68,5 @@ test "a heading counts after a line that ends with a CR alone" {
   text = "# Ann\r\{1 #g} \{sum(#g here)}\r# Bob\r\{20 #g}"
   refreshed = refresh.refresh(text)
   expect refreshed.text == "# Ann\r\{1 #g} \{sum(#g here) => 1}\r# Bob\r\{20 #g}"
-  expect refreshed.summary.ends_with("  line 4: #g on \{20 #g}\n")
+  expect refreshed.report.summary.ends_with("  line 4: #g on \{20 #g}\n")
 }

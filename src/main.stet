@@ -4,11 +4,11 @@
 // --weigh it saves nothing, and prints how far each guess could move one result.
 import cli
 import io
-import system { Disk }
-import ./last_look { LastLook }
+import system
 import ./notes { Mistake, Unreadable }
-import ./refresh { Refreshed }
+import ./refresh
 import ./report { Report }
+import ./saving { BeingWritten }
 import ./weigh { UnknownName }
 
 // Recalculates the amounts and formulas in your notes, and refreshes their results in place.
@@ -25,8 +25,6 @@ Options is cli.Cli {
   file as "FILE", dry_run as "-n --dry-run", weigh as "--weigh NAME"
 }
 
-data BeingWritten {}
-
 const mistakes_code: u8 = 1
 const file_failed_code: u8 = 2
 const unknown_name_code: u8 = 2
@@ -36,49 +34,14 @@ const output_lost_code: u8 = 3
 claim never uses files except [files.read, io.update]
 
 fn run(path: Path, is_dry_run: Bool, name_to_weigh: Text?) -> Report {
-  claim if is_dry_run or name_to_weigh is not none { save_refreshed never called }
-  claim never uses files except [files.read, save_refreshed]
+  claim if is_dry_run or name_to_weigh is not none { saving.save_refreshed never called }
+  claim never uses files except [files.read, saving.save_refreshed]
 
   if name_to_weigh is some(name) { return weigh.weigh(io.read_text(path), name) }
-  refreshed = if is_dry_run { refresh.refresh(io.read_text(path)) } else { save_refreshed(path) }
-  ending = if is_dry_run { "\nThis was a dry run, so nothing was saved.\n" } else { "" }
-  Report { summary: refreshed.summary + ending, mistakes: refreshed.mistakes }
-}
-
-// If the notes or their permissions are changed meanwhile, this starts again from how they are now.
-fn save_refreshed(path: Path) -> Refreshed {
-  loop {
-    return update_notes(path) catch io.Error { reason: :changed, .. } {
-      if last_look.is_being_written(path) { fail BeingWritten {} }
-      continue
-    }
-  }
-}
-
-fn update_notes(path: Path) -> Refreshed {
-  var latest: Refreshed? = none, is_same = false
-
-  // allow(bypassed-provider): only the file's replacement has to go through it.
-  with Disk = LastLook(path) {
-    io.update(path, contents => {
-      // What's saved is what the file held, refreshed. Notes that can't be read aren't saved.
-      claim if succeeds {
-        contents is some(held)
-          and held.utf8() is some(text)
-          and refresh.is_refreshed(notes.read(text), result)
-      }
-
-      bytes = contents else fail io.error(path, :missing)
-      refreshed = refresh.refresh(bytes.utf8() else fail io.error(path, :not_utf8))
-      latest = refreshed
-      is_same = refreshed.text.bytes == bytes
-      copy refreshed.text.bytes
-    })
-  }
-
-  // Notes that stay the same get no last look, but the report could be of just a part of them.
-  if is_same and last_look.is_being_written(path) { fail BeingWritten {} }
-  latest else panic("an update that succeeds has called its function")
+  if not is_dry_run { return saving.save_refreshed(path) }
+  var found = refresh.refresh(io.read_text(path)).report
+  found.summary.add("\nThis was a dry run, so nothing was saved.\n")
+  found
 }
 
 fn print_mistakes(file: cli.File, mistakes: [Mistake]) {

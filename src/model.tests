@@ -549,12 +549,12 @@ fn compare_runs(entries: [Entry], typed: fn(Str) -> Text) {
   warnings = expected_warnings(entries, results)
   first = refresh.refresh(typed(write_notes(entries, at => entries[at].old_result)))
   expect first.text == expected
-  expect first.summary == expected_changes(entries, results) + warnings
-  expect first.mistakes.map(it => "{it.line}: {it.message}") == expected_mistakes(entries)
-  expect first.mistakes.is_empty() == not expected.contains("=> error")
+  expect first.report.summary == expected_changes(entries, results) + warnings
+  expect first.report.mistakes.map(it => "{it.line}: {it.message}") == expected_mistakes(entries)
+  expect first.report.mistakes.is_empty() == not expected.contains("=> error")
 
   second = refresh.refresh(first.text)
-  expect second.text == expected and second.summary == "No result changed.\n" + warnings
+  expect second.text == expected and second.report.summary == "No result changed.\n" + warnings
 }
 
 fn some_entries(seed: u64) -> List<Entry> {
@@ -706,7 +706,7 @@ fn text_between(text: Str, start: Str, end: Str) -> Text? {
 // This one knows nothing of how bounds are found. It only compares what two runs wrote.
 test "no real figures within their ranges give a result beyond its bounds" (seed: u64, luck: u64) {
   var entries = some_ranged_entries(seed), rng = random.new(luck)
-  report = refresh.refresh(without_results(entries)).summary
+  report = refresh.refresh(without_results(entries)).report.summary
   estimates = text_between(report, "Results that rest on guesses:", "\n\n") else ""
   for _ in 0..5 {
     var real = copy entries

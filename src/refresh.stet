@@ -1,11 +1,11 @@
 // A whole run, from the old text of the notes to the new one. Nothing here touches a file.
 import ./evaluate { Node }
 import ./links
-import ./notes { Mistake, Notes, Unreadable }
+import ./notes { Notes, Unreadable }
 import ./outcome { Outcome }
-import ./report
+import ./report { Report }
 
-pub data Refreshed { text: Text, summary: Text, mistakes: List<Mistake> }
+pub data Refreshed { text: Text, report: Report }
 
 // Whether `text` is the notes with the right result in each slot.
 pub spec fn is_refreshed(found: Notes, text: [u8]) -> Bool {
@@ -36,9 +36,7 @@ pub fn refresh(text: Str) -> Refreshed fails Unreadable {
   prove are_results_of(found, nodes, outcomes, results)
   refreshed = found.with_results(results)
   prove is_refreshed(found, refreshed)
-  Refreshed {
-    text: refreshed,
-    summary: report.summary(found.marks, nodes, outcomes),
-    mistakes: report.mistakes(found.marks, outcomes),
-  }
+  summary = report.summary(found.marks, nodes, outcomes)
+  mistakes = report.mistakes(found.marks, outcomes)
+  Refreshed { text: refreshed, report: Report { summary, mistakes } }
 }

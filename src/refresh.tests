@@ -6,7 +6,7 @@ test "the summary says what changed and what isn't final" {
     `A month's pay is {round(wages / 12) => 4,167}.`,
   ].join("\n")
 
-  expect refresh(text).summary
+  expect refresh(text).report.summary
     == [
       `Changed:`,
       `  line 2: income is ~51,200 (was 51,000)`,
@@ -36,11 +36,11 @@ test "the summary says what changed and what isn't final" {
 test "confirming a guess is a change, even if the number is the same" {
   refreshed = refresh(`{a = 5} {b = a => ~5}`)
   expect refreshed.text == `{a = 5} {b = a => 5}`
-  expect refreshed.summary == "Changed:\n  line 1: b is 5 (was ~5)\n"
+  expect refreshed.report.summary == "Changed:\n  line 1: b is 5 (was ~5)\n"
 }
 
 test "a gain that turns into a loss is a change" {
-  expect refresh(`{a = 0 - 5 => 5}`).summary == "Changed:\n  line 1: a is -5 (was 5)\n"
+  expect refresh(`{a = 0 - 5 => 5}`).report.summary == "Changed:\n  line 1: a is -5 (was 5)\n"
 }
 
 test "what needs a result uses all of its digits, and has a … only if its own never end" {
@@ -61,13 +61,14 @@ test "what needs a result uses all of its digits, and has a … only if its own 
 }
 
 test "gaining or losing a … is a change" {
-  expect refresh(`{a = 1 / 3 => 0.3333} {b = 3,333 / 10,000 => 0.3333…}`).summary
+  expect refresh(`{a = 1 / 3 => 0.3333} {b = 3,333 / 10,000 => 0.3333…}`).report.summary
     == "Changed:\n  line 1: a is 0.3333… (was 0.3333)\n  line 1: b is 0.3333 (was 0.3333…)\n"
 }
 
 test "notes with nothing to change are left as they are" {
   text = each("", "Just words.\r\n", `{a = 1.0} {a => 1}`)
-  expect refresh(text) == Refreshed { text, summary: "No result changed.\n", mistakes: [] }
+  expect refresh(text)
+    == Refreshed { text, report: Report { summary: "No result changed.\n", mistakes: [] } }
 }
 
 test "a mistake is reported where it was made, and no old number survives it" {
@@ -81,7 +82,7 @@ test "a mistake is reported where it was made, and no old number survives it" {
     `{1 + 1 => 2}`,
   ]
 
-  expect refreshed.mistakes.map(mistake => "{mistake.line} {mistake.message}") == [
+  expect refreshed.report.mistakes.map(mistake => "{mistake.line} {mistake.message}") == [
     `1 can't work out a: it divides by zero`,
     `3 can't work out b: it depends on itself`,
     `5 can't work out {c}: nothing is named c`,
@@ -90,7 +91,7 @@ test "a mistake is reported where it was made, and no old number survives it" {
 
 test "an amount that its total misses is pointed out" {
   text = [`# Ann`, `{1 #gift} {a = 2 #gfit} {sum(#gift here) => 1}`, `# Bob`, `{3 #gift}`]
-  expect refresh(text.join("\n")).summary.lines() == [
+  expect refresh(text.join("\n")).report.summary.lines() == [
     "No result changed.",
     "",
     "Tagged, but in no total of that tag:",
@@ -101,13 +102,13 @@ test "an amount that its total misses is pointed out" {
 
 test "an amount isn't pointed out if any one of several totals counts it" {
   text = "# Ann\n\{1 #gift} \{sum(#gift here) => 1}\n# Bob\n\{3 #gift} \{sum(#gift here) => 3}"
-  expect refresh(text).summary == "No result changed.\n"
+  expect refresh(text).report.summary == "No result changed.\n"
 }
 
 test "a typo hides neither the formula's other typos nor its totals" {
   refreshed = refresh(`{1 #gift} {a = wagse + sum(#gift) + tpis - wagse => error}`)
-  expect refreshed.summary == "No result changed.\n"
-  expect refreshed.mistakes.map(mistake => mistake.message)
+  expect refreshed.report.summary == "No result changed.\n"
+  expect refreshed.report.mistakes.map(mistake => mistake.message)
     == ["can't work out a: nothing is named wagse", "can't work out a: nothing is named tpis"]
 }
 
@@ -115,12 +116,12 @@ test "every guess or missing amount behind a result is named, in the order of th
   (amount, remark) = each(("~1", "all is ~300, resting on"), ("?", "all needs"))
   amounts = List.filled_by(300, at => "\{n{at} = {amount} #t{at % 2}}\n").join("")
   names = List.filled_by(300, at => "n{at} (line {at + 1})").join(", ")
-  summary = refresh(amounts + `{all = sum(#t1) + sum(#t0)}`).summary
+  summary = refresh(amounts + `{all = sum(#t1) + sum(#t0)}`).report.summary
   expect summary.lines().has("  line 301: {remark} {names}")
 }
 
 fn estimates_in(text: Str) -> List<Text> {
-  refresh(text).summary
+  refresh(text).report.summary
     .lines()
     .filter(line => line.contains("resting on"))
     .map(line => { line.trim_prefix("  line 1: ").cut_text(", resting on").0 })
@@ -154,7 +155,8 @@ test "a result with no number has no bounds, and doesn't spoil the others'" {
 test "a pasted control character stays in the notes, but doesn't reach the terminal" {
   refreshed = refresh("# A\u{1b}[8m\n\{1 #a} \{sum(#a in \"A\u{1b}[8m\")}")
   expect refreshed.text == "# A\u{1b}[8m\n\{1 #a} \{sum(#a in \"A\u{1b}[8m\") => 1}"
-  expect refreshed.summary == "Changed:\n  line 2: \{sum(#a in \"A\u{fffd}[8m\")} is 1 (new)\n"
+  expect refreshed.report.summary
+    == "Changed:\n  line 2: \{sum(#a in \"A\u{fffd}[8m\")} is 1 (new)\n"
 }
 
 const sample =
@@ -201,5 +203,5 @@ const example: [u8] = embed "../example/taxes.md"
 
 test "the example is up to date" {
   text = example.utf8() else panic("the example is text")
-  expect refresh(text).text == text and refresh(text).mistakes.is_empty()
+  expect refresh(text).text == text and refresh(text).report.mistakes.is_empty()
 }
