@@ -3,7 +3,7 @@
 import unicode
 import ./notes { Mistake }
 import ./sections { Heading, Span }
-import ./syntax
+import ./spelling
 
 // Every line of `text` ends with LF. `mark_spans` has the lines that each mark is written on.
 pub fn find(text: Str, headings: [Heading], mark_spans: [Span]) -> List<Mistake> {
@@ -17,7 +17,7 @@ pub fn find(text: Str, headings: [Heading], mark_spans: [Span]) -> List<Mistake>
   var open_fence: Int? = none, is_in_front_matter = false, is_under_words = false
   for written in text.split('\n') {
     line += 1
-    seen = syntax.as_seen(written)
+    seen = spelling.as_seen(written)
     is_heading = heading_lines.has(line)
     if seen.trim_end() == "---" and (line == 1 or is_in_front_matter) {
       is_in_front_matter = line == 1

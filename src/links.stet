@@ -4,14 +4,14 @@ import ./formula { Formula, Reference, Scope }
 import ./mark { Mark }
 import ./notes { Notes }
 import ./sections { Heading, Outline, Span }
-import ./syntax
+import ./spelling
 
 data NotFound { message: Text }
 
 // Whether a reference on this line stands for the mark, as a name does or as one item of a total.
 spec fn stands_for(notes: Notes, reference: Reference, line: Int, mark: Mark) -> Bool {
   match reference {
-    :name(name) => mark.name is some(own) and syntax.key(own) == syntax.key(name)
+    :name(name) => mark.name is some(own) and spelling.key(own) == spelling.key(name)
     :total(tag, scope) => mark.tags.has(tag)
       and lines_of(notes.outline.headings, scope, line) is some(span)
       and span.first <= mark.line < span.end
@@ -104,7 +104,7 @@ fn look_up(notes: Notes, reference: Reference, line: Int) -> List<Size> {
 
   match reference {
     :name(name) => {
-      at = notes.named.get(syntax.key(name))
+      at = notes.named.get(spelling.key(name))
         else fail NotFound { message: "nothing is named {name}" }
       [at]
     }

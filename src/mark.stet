@@ -13,7 +13,7 @@ pub data Mark {
   name: Text?,
   formula: Formula?,      // This is none for an amount that's written as ?.
   range: Frozen<Range>?,  // Few marks have one, so it takes no room in the others.
-  tags: List<Text>,       // These are keys (see `syntax.key`), with no repeats.
+  tags: List<Text>,       // These are keys (see `spelling.key`), with no repeats.
   source: Text,           // The formula, range and tags as written, on one line and safe to print.
   slot: Slot?,            // A plain amount shows no result, so it has none.
 }

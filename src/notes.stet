@@ -3,6 +3,7 @@ import scan { LineIndex, Scanner }
 import ./doubtful_headings
 import ./mark { Mark }
 import ./sections { Heading, Outline, Span }
+import ./spelling
 import ./syntax
 
 pub type Notes {
@@ -16,11 +17,11 @@ pub type Notes {
   // So no two marks have the same name.
   claim every at, mark in @marks {
     if mark.name is some(name) {
-      syntax.key(name) returns _ and @named.get(syntax.key(name)) == at
+      spelling.key(name) returns _ and @named.get(spelling.key(name)) == at
     }
   }
   claim every key, at in @named {
-    at < @marks.size and @marks[at].name is some(name) and syntax.key(name) == key
+    at < @marks.size and @marks[at].name is some(name) and spelling.key(name) == key
   }
 
 pub data Mistake { line: Int, message: Text }
@@ -56,7 +57,7 @@ pub fn read(text: Str) -> Notes fails Unreadable {
 
     start = input.offset()
     if start == 0 or lf_text[start - 1] == '\n' {
-      seen = syntax.as_seen(lf_text[start..].cut('\n').0)
+      seen = spelling.as_seen(lf_text[start..].cut('\n').0)
       if sections.read_heading(seen, lines.line_at(start)) is some(heading) {
         headings.push(heading)
       }
@@ -134,7 +135,7 @@ fn Notes.arrow_for_equals(self, mark: Mark) -> Mistake? {
 
   name = try mark.quoted_name()
   number = try mark.shown_number()
-  if @named.has(syntax.key(name)) { return none }
+  if @named.has(spelling.key(name)) { return none }
   tags = if mark.tags.is_empty() { "" } else { " with its tags" }
   advice = if number.ends_with("…") {
     "give that name to its exact amount or formula"
@@ -161,7 +162,7 @@ spec fn is_unknown_name_with_digits(mark: Mark, marks: [Mark]) -> Bool {
     and formula.references.get(at) is some(:name(name))
     and not (formula.has_guess or mark.source.has('('))
     and not any other in marks {
-      other.name is some(own) and syntax.key(own) == syntax.key(name)
+      other.name is some(own) and spelling.key(own) == spelling.key(name)
     }
 }
 
@@ -175,7 +176,7 @@ fn Notes.add(edit self, take mark: Mark) {
   claim if succeeds { identical(@marks, old @marks + [mark]) }
 
   if mark.name is some(name) {
-    key = syntax.key(name)
+    key = spelling.key(name)
     if @named.get(key) is some(first) {
       message = "{name} is already the name of the mark on line {@marks[first].line}"
       fail Mistake { line: mark.line, message }

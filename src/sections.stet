@@ -1,7 +1,7 @@
 // The sections of the notes, which Markdown headings such as `## Ann` begin.
 part proofs/sections
 
-import ./syntax
+import ./spelling
 
 pub data Heading { line: Int, level: Int, key: Text }
 
@@ -98,7 +98,7 @@ pub fn read_heading(text: Str, line: Int) -> Heading? {
   if indent > 3 or level == 0 or level > 6 { return none }
   if text.get(after) is some(next) and not next.is_space() { return none }
   title = text[after..].cut('\n').0.cut('{').0
-  Heading { line, level, key: syntax.key(without_closing_hashes(title.trim_end())) }
+  Heading { line, level, key: spelling.key(without_closing_hashes(title.trim_end())) }
 }
 
 fn without_closing_hashes(title: Str) -> Str {
@@ -140,7 +140,7 @@ pub fn Outline.around(self, line: Int) -> Span {
   if begun == 0 { whole } else { @sections[begun - 1].span }
 }
 
-pub fn keys_of(titles: [Text]) -> List<Text> { titles.map(title => syntax.key(title)) }
+pub fn keys_of(titles: [Text]) -> List<Text> { titles.map(title => spelling.key(title)) }
 
 // The sections that have the last of these titles, and are inside ones that have the others.
 pub fn Outline.find(self, titles: [Text]) -> List<Span> {

@@ -6,6 +6,7 @@ import unicode
 import ./figure { Figure }
 import ./formula { Expression, Formula, Operator, Reference, Rounding, Scope, Step }
 import ./mark { End, Mark, Range, Slot }
+import ./spelling { is_name_part, on_one_line }
 
 const digits = ascii_set("0123456789")
 const non_letters = ascii_set_where(c => c is not 'a'..='z')
@@ -17,22 +18,6 @@ type Parser {
   has_guess: Bool = false,
   grouped_numbers: Size = 0,  // How many of the numbers so far had a comma in them.
 }
-
-// Names, tags and headings match whatever their case and spacing.
-pub fn key(name: Str) -> Text { unicode.name_key(on_one_line(as_seen(name))) }
-
-// The text as a reader sees it: nothing in it is invisible, and any blank but a tab is a space.
-pub fn as_seen(text: Str) -> Text {
-  var seen = ""
-  for c in text.chars {
-    if unicode.is_default_ignorable(c) { continue }
-    seen.push_char(if c.is_space() and c != '\t' { ' ' } else { c })
-  }
-
-  seen
-}
-
-fn on_one_line(text: Str) -> Text { text.words().list().join(" ") }
 
 // `text` is what's between the braces, and begins at byte `offset` of the notes.
 pub fn read_mark(text: Str, offset: Size, line: Int = 1) -> Mark {
@@ -149,7 +134,7 @@ fn read_tag(edit input: Scanner) -> Text? {
   if not input.eat_token("#") { return none }
   tag = input.eat_chars_while(c => is_name_part(c) or c == '-')
   if tag.is_empty() { fail input.error("expected a tag right after the #") }
-  key(tag)
+  spelling.key(tag)
 }
 
 // What follows => is going to be overwritten, so it has to be something that we could have written.
@@ -359,10 +344,6 @@ fn refuse_stray_sign(input: Scanner) {
   if after_currency_sign(input.rest.trim_start()) is some(rest) and not starts_with_digit(rest) {
     fail input.error(sign_advice)
   }
-}
-
-fn is_name_part(c: Char) -> Bool {
-  c == '_' or c.is_digit() or unicode.is_letter(c) or unicode.category(c).label.starts_with("M")
 }
 
 fn read_name(edit input: Scanner) -> Text? {

@@ -8,7 +8,7 @@ import ./mark { Range }
 import ./notes { Unreadable }
 import ./outcome { Outcome }
 import ./report { Report }
-import ./syntax
+import ./spelling
 import ./what_if
 
 pub data UnknownName { name: Text }
@@ -19,7 +19,7 @@ data Line { weight: Weight, text: Text }
 
 pub fn weigh(text: Str, name: Str) -> Report fails Unreadable | UnknownName {
   found = notes.read(text)
-  goal = found.named.get(syntax.key(name)) else fail UnknownName { name }
+  goal = found.named.get(spelling.key(name)) else fail UnknownName { name }
   marks = found.marks
   nodes = links.link(found)
   outcomes = evaluate.evaluate(nodes)
