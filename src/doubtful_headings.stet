@@ -1,7 +1,7 @@
 // Finds the lines that may or may not be meant to begin a section: underlines, and headings that
 // are inside a code fence.
 import unicode
-import ./notes { Mistake }
+import ./mistake { Mistake }
 import ./sections { Heading, Span }
 import ./spelling
 

@@ -5,7 +5,7 @@
 import cli
 import io
 import system
-import ./notes { Mistake, Unreadable }
+import ./mistake { Mistake, Refused }
 import ./refresh
 import ./report { Report }
 import ./saving { BeingWritten }
@@ -54,8 +54,8 @@ fn main() -> u8 {
   options = cli.read<Options>("sums") catch e { return cli.report(e) }
   found = run(options.file.path(), options.dry_run, options.weigh) catch e {
     return match e {
-      Unreadable(unreadable) => {
-        print_mistakes(options.file, unreadable.mistakes)
+      Refused(refused) => {
+        print_mistakes(options.file, refused.mistakes)
         io.report(mistakes_code, "sums: nothing was refreshed, so the results may be out of date")
       }
       UnknownName(unknown) =>

@@ -2,6 +2,7 @@
 import scan { LineIndex, Scanner }
 import ./doubtful_headings
 import ./mark { Mark }
+import ./mistake { Mistake, Refused }
 import ./sections { Heading, Outline, Span }
 import ./spelling
 import ./syntax
@@ -24,18 +25,11 @@ pub type Notes {
     at < @marks.size and @marks[at].name is some(name) and spelling.key(name) == key
   }
 
-pub data Mistake { line: Int, message: Text }
-
-// If a mark can't be read, there's no telling which totals it belongs to. So no result is safe.
-// The notes are refused in the same way if refreshing them could lose an amount, or if a total
-// needs their sections and those are in doubt.
-pub data Unreadable { mistakes: List<Mistake> }
-
 const braces = ascii_set("\{}")
 
 // Every brace is part of a mark unless it follows a backslash, so a slip can't turn an amount into
 // prose and leave it out of its total.
-pub fn read(text: Str) -> Notes fails Unreadable {
+pub fn read(text: Str) -> Notes fails Refused {
   claim if succeeds { result.text == text }
 
   // A run overwrites what follows each =>, so no amount may be there and nowhere else.
@@ -92,9 +86,7 @@ pub fn read(text: Str) -> Notes fails Unreadable {
     mistakes.append(doubtful_headings.find(lf_text, headings, mark_spans))
   }
 
-  if not mistakes.is_empty() {
-    fail Unreadable { mistakes: mistakes.sorted_by(it => it.line) }
-  }
+  if not mistakes.is_empty() { fail Refused { mistakes: mistakes.sorted_by(it => it.line) } }
 
   notes.outline = Outline(headings)
   notes

@@ -1,7 +1,8 @@
 // A whole run, from the old text of the notes to the new one. Nothing here touches a file.
 import ./evaluate { Node }
 import ./links
-import ./notes { Notes, Unreadable }
+import ./mistake { Refused }
+import ./notes { Notes }
 import ./outcome { Outcome }
 import ./report { Report }
 
@@ -23,7 +24,7 @@ spec fn are_results_of(found: Notes, nodes: [Node], outcomes: [Outcome], results
     and every at, shown in results { outcomes[at].is_shown_by(shown) }
 }
 
-pub fn refresh(text: Str) -> Refreshed fails Unreadable {
+pub fn refresh(text: Str) -> Refreshed fails Refused {
   claim if succeeds { notes.own_words(result.text) == notes.own_words(text) }
   claim fails == (notes.read(text) fails)
   claim if notes.read(text) returns found { succeeds and is_refreshed(found, result.text) }

@@ -3,7 +3,7 @@ import ./bounds { Bounds }
 import ./evaluate { Node }
 import ./formula { Reference }
 import ./mark { Mark }
-import ./notes { Mistake }
+import ./mistake { Mistake }
 import ./outcome { Outcome, Problem }
 
 pub data Report { summary: Text, mistakes: List<Mistake> }

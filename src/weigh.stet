@@ -5,7 +5,8 @@ import ./figure
 import ./fraction { Fraction }
 import ./links
 import ./mark { Range }
-import ./notes { Unreadable }
+import ./mistake { Refused }
+import ./notes
 import ./outcome { Outcome }
 import ./report { Report }
 import ./spelling
@@ -17,7 +18,7 @@ type Weight = breaks | moves(Fraction) | no_range
 
 data Line { weight: Weight, text: Text }
 
-pub fn weigh(text: Str, name: Str) -> Report fails Unreadable | UnknownName {
+pub fn weigh(text: Str, name: Str) -> Report fails Refused | UnknownName {
   found = notes.read(text)
   goal = found.named.get(spelling.key(name)) else fail UnknownName { name }
   marks = found.marks
