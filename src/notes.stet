@@ -102,7 +102,9 @@ fn read_braces(edit input: Scanner, line: Int) -> Mark fails Mistake {
   start = input.offset()
   inside = input.eat_until_one_of(braces)
   if not input.eat("}") { fail Mistake { line, message: unclosed_brace } }
-  syntax.read_mark(inside, start, line) catch e { fail Mistake { line, message: e.message } }
+  syntax.read_mark(inside, start, line) catch slip {
+    fail Mistake { line, message: slip.advice(inside) }
+  }
 }
 
 // The mistake in {bonus = ? => 500}.

@@ -1,15 +1,14 @@
-// Reads what's written between a mark's braces. Every failure is a scan.ParseError whose message is
-// meant for the person who wrote the notes.
+// Reads what's written between a mark's braces.
 import printf
 import scan { Scanner }
 import unicode
 import ./figure { Figure }
 import ./formula { Expression, Formula, Operator, Reference, Rounding, Scope, Step }
 import ./mark { End, Mark, Range, Slot }
+import ./slip { Slip, Wanted }
 import ./spelling { is_name_part, on_one_line }
 
 const digits = ascii_set("0123456789")
-const non_letters = ascii_set_where(c => c is not 'a'..='z')
 const currency_signs: List<Text> = ["$", "£", "€"]
 
 type Parser {
@@ -20,52 +19,7 @@ type Parser {
 }
 
 // `text` is what's between the braces, and begins at byte `offset` of the notes.
-pub fn read_mark(text: Str, offset: Size, line: Int = 1) -> Mark {
-  read_parts(text, offset, line) catch e {
-    fail scan.ParseError { ..e, message: explained(e.message, text) }
-  }
-}
-
-// An odd character or a misplaced range can trip up any part of a mark, so they all share this
-// advice.
-fn explained(message: Str, mark: Str) -> Text {
-  if odd_character(mark) is some(c) {
-    code = "U+{Int(c).hex(4).upper_ascii()}"
-    advice = if c.is_space() {
-      "this mark has an odd space, {code}, so put a plain space in its place or delete it"
-    } else {
-      "this mark has an invisible character, {code}, so delete it"
-    }
-
-    // One that a name may have needn't be what's wrong.
-    return if is_name_part(c) { "{message} ({advice})" } else { advice }
-  }
-
-  is_clear = message == sign_advice or message.contains("this range")
-  if is_clear or not seems_to_have_range(mark) { message } else { "{message} ({range_advice})" }
-}
-
-// The odd space or invisible character that's likeliest to be in the way. A title may have any.
-fn odd_character(mark: Str) -> Char? {
-  var found = List<Char>(), is_in_title = false
-  for c in mark.chars {
-    if c == '"' { is_in_title = not is_in_title }
-    if is_in_title or c is ' ' | '\t' | '\n' | '\r' { continue }
-    if c.is_space() or c.is_unsafe_to_print() or unicode.is_default_ignorable(c) { found.push(c) }
-  }
-
-  found.min_by(c => is_name_part(c))
-}
-
-const range_advice = "a range only follows a guessed amount, as in ~900 from 800 to 1,200 #tag"
-
-fn seems_to_have_range(text: Str) -> Bool {
-  lower = text.lower_ascii()
-  words = lower.split_in(non_letters)
-  words.find("from") is some(at) and words[at..].has("to")
-}
-
-fn read_parts(text: Str, offset: Size, line: Int) -> Mark {
+pub fn read_mark(text: Str, offset: Size, line: Int = 1) -> Mark fails Slip {
   var input = scan.new(text)
   name = read_definition(edit input)
   start = input.offset()
@@ -84,7 +38,7 @@ fn read_parts(text: Str, offset: Size, line: Int) -> Mark {
   if input.eat_token("=>") {
     slot = read_result(edit input, offset)
   } else if input.skip_to_token() is not none {
-    fail expected(edit input, "an operator, a #tag or the closing }")
+    fail expected(input, :more_or_end)
   } else if formula is some(written) and not written.expression.is_literal() {
     slot = Slot { start: offset + text.trim_end().size, shown: "", lead: " => " }
   }
@@ -106,34 +60,25 @@ fn read_range(edit input: Scanner, formula: Formula) -> Frozen<Range>? {
   guess = try formula.guessed_amount()
   if not eat_keyword(edit input, "from") { return none }
   low = read_end(edit input)
-  if not eat_keyword(edit input, "to") { fail in_range(expected(edit input, "\"to\"")) }
+  if not eat_keyword(edit input, "to") { fail Slip.in_range(expected(input, :to)) }
   high = read_end(edit input)
-  if high.figure.is_below(low.figure) { fail input.error("put the lower end of this range first") }
-  if guess.is_below(low.figure) or high.figure.is_below(guess) {
-    fail input.error("the guess is outside this range, so change one or the other")
-  }
-
+  if high.figure.is_below(low.figure) { fail Slip.ends_reversed }
+  if guess.is_below(low.figure) or high.figure.is_below(guess) { fail Slip.guess_outside_range }
   Frozen.of(Range { low, high })
 }
 
 fn read_end(edit input: Scanner) -> End {
   start = input.offset()
   is_negative = input.eat_token("-")
-  var parser = Parser { input }
-  size = parser.number("a firm number") catch e { fail in_range(e) }
-  input = parser.input
+  size = read_number(edit input, :firm_number) catch slip { fail Slip.in_range(slip) }
   figure = if is_negative { size.negated() } else { size }
   End { figure, source: on_one_line(input.text_since(start)) }
-}
-
-fn in_range(error: scan.ParseError) -> scan.ParseError {
-  scan.ParseError { ..error, message: "in this range, {error.message}" }
 }
 
 fn read_tag(edit input: Scanner) -> Text? {
   if not input.eat_token("#") { return none }
   tag = input.eat_chars_while(c => is_name_part(c) or c == '-')
-  if tag.is_empty() { fail input.error("expected a tag right after the #") }
+  if tag.is_empty() { fail Slip.empty_tag }
   spelling.key(tag)
 }
 
@@ -146,17 +91,14 @@ fn read_result(edit input: Scanner, offset: Size) -> Slot {
 
   size = shown.trim_prefix("~").trim_prefix("-")
   is_number = Figure.read(size) is not none or figure.is_cut_short(size)
-  if not (is_number or shown is "?" | "error") {
-    fail input.error("only the result goes after =>, so put tags before it and words outside")
-  }
-
+  if not (is_number or shown is "?" | "error") { fail Slip.words_after_arrow }
   _ = input.skip_to_token()
   Slot { start: offset + input.offset(), shown, lead: "" }
 }
 
 fn read_formula(edit input: Scanner) -> Formula {
   var parser = Parser { input }
-  expression = parser.sum() catch TooDeep(_) { fail input.error("this is nested too deeply") }
+  expression = parser.sum() catch TooDeep(_) { fail Slip.too_deep }
   input = parser.input
   Formula { expression, references: parser.references, has_guess: parser.has_guess }
 }
@@ -200,7 +142,7 @@ fn Parser.operand(edit self) -> Expression {
   if @input.eat_token("~") {
     @has_guess = true
     guess = @operand()
-    if guess is :number(_) and is_dash_and_number(@input.rest) { fail @input.error(dash_advice) }
+    if guess is :number(_) and is_dash_and_number(@input.rest) { fail Slip.dash_for_range }
     return guess
   }
 
@@ -209,7 +151,7 @@ fn Parser.operand(edit self) -> Expression {
     expect_closing(edit @input)
 
     // On a tax form, (500) is a loss. Reading it as a gain would be a silent mistake.
-    if inner is :number(_) { fail @input.error("write a loss as -500, and not as (500)") }
+    if inner is :number(_) { fail Slip.bracketed_number }
     return inner
   }
 
@@ -219,9 +161,6 @@ fn Parser.operand(edit self) -> Expression {
   expect_closing(edit @input)
   call
 }
-
-const dash_advice = "this may be meant for a range, so write ~900 from 800 to 1,200 for a range, "
-  + "or ~800 - 1,200 to subtract"
 
 // Whether `text` begins as the rest of ~800-1,200 or ~$800-~$1,200 does.
 fn is_dash_and_number(text: Str) -> Bool {
@@ -253,13 +192,12 @@ fn Parser.arguments(edit self, function: Str) -> Expression {
     "round" => @rounded(:half_up)
     "round_up" => @rounded(:up)
     "round_down" => @rounded(:down)
-    else =>
-      fail @input.error("{function} isn't one of sum, min, max, round, round_up and round_down")
+    else => fail Slip.unknown_function(function)
   }
 }
 
 fn Parser.total(edit self) -> Expression {
-  tag = read_tag(edit @input) else fail expected(edit @input, "a #tag to add up")
+  tag = read_tag(edit @input) else fail expected(@input, :tag)
   scope = read_scope(edit @input)
   @refer_to(:total(tag, scope))
 }
@@ -274,12 +212,9 @@ fn read_scope(edit input: Scanner) -> Scope {
 }
 
 fn read_title(edit input: Scanner) -> Text {
-  if not input.eat_token("\"") {
-    fail expected(edit input, "a heading in straight double quotes")
-  }
-
+  if not input.eat_token("\"") { fail expected(input, :title) }
   title = input.eat_until('"')
-  if not input.eat("\"") { fail input.error("this heading has no closing quote") }
+  if not input.eat("\"") { fail Slip.unclosed_title }
   on_one_line(title)
 }
 
@@ -293,56 +228,50 @@ fn Parser.extreme(edit self, operator: Operator) -> Expression {
   }
 
   // Someone who writes min(a,100,200) may mean three values or two.
-  if not is_spaced and @grouped_numbers > grouped_before {
-    fail @input.error("put a space after each comma that separates values, as in min(5, 1,000)")
-  }
-
-  if steps.is_empty() {
-    fail @input.error("{operator.name} needs two or more values, as in {operator.name}(5, 100)")
-  }
-
+  if not is_spaced and @grouped_numbers > grouped_before { fail Slip.unspaced_comma }
+  if steps.is_empty() { fail Slip.one_value(operator.name) }
   :chain(first, steps)
 }
 
 fn Parser.rounded(edit self, mode: Round) -> Expression {
   inner = @sum()
-  if @input.eat_token(",") {
-    fail @input.error("to round to cents, write round(… to 0.01)")
-  }
-
+  if @input.eat_token(",") { fail Slip.comma_in_round }
   unit = if eat_keyword(edit @input, "to") { @number() } else { Figure.one() }
-  if unit.units.is_zero() { fail @input.error("nothing can be rounded to 0") }
+  if unit.units.is_zero() { fail Slip.zero_unit }
   :rounded(inner, Rounding { mode, unit })
 }
 
-// A comma between two digits is always part of the number.
-fn Parser.number(edit self, wanted: Str = "a number or a name") -> Figure {
-  refuse_stray_sign(@input)
-  for sign in currency_signs {
-    if @input.eat_token(sign) { break }
-  }
-
+fn Parser.number(edit self) -> Figure {
   start = @input.offset()
-  if @input.eat_while(digits).is_empty() { fail expected(edit @input, wanted) }
-  while @input.rest.bytes is [',' | '.', '0'..='9', ..] {
-    _ = @input.next()
-    @input.skip_while(digits)
-  }
-
-  _ = @input.eat("%")
-  text = @input.text_since(start)
-  if text.has(',') { @grouped_numbers += 1 }
-  number =
-    Figure.read(text) else fail @input.error("{text} isn't a number like 1200, 1,200.50 or 7.5%")
-  refuse_stray_sign(@input)
+  number = read_number(edit @input, :operand)
+  if @input.text_since(start).has(',') { @grouped_numbers += 1 }
   number
 }
 
-const sign_advice = "a currency sign goes straight before the digits, as in $800 or -$800"
+// A comma between two digits is always part of the number.
+fn read_number(edit input: Scanner, wanted: Wanted) -> Figure {
+  refuse_stray_sign(input)
+  for sign in currency_signs {
+    if input.eat_token(sign) { break }
+  }
+
+  start = input.offset()
+  if input.eat_while(digits).is_empty() { fail expected(input, wanted) }
+  while input.rest.bytes is [',' | '.', '0'..='9', ..] {
+    _ = input.next()
+    input.skip_while(digits)
+  }
+
+  _ = input.eat("%")
+  text = input.text_since(start)
+  number = Figure.read(text) else fail Slip.misspelled_number(text)
+  refuse_stray_sign(input)
+  number
+}
 
 fn refuse_stray_sign(input: Scanner) {
   if after_currency_sign(input.rest.trim_start()) is some(rest) and not starts_with_digit(rest) {
-    fail input.error(sign_advice)
+    fail Slip.stray_currency_sign
   }
 }
 
@@ -360,10 +289,9 @@ fn eat_keyword(edit input: Scanner, keyword: Str) -> Bool {
 }
 
 fn expect_closing(edit input: Scanner) {
-  if not input.eat_token(")") { fail expected(edit input, ")") }
+  if not input.eat_token(")") { fail expected(input, :closing) }
 }
 
-fn expected(edit input: Scanner, what: Str) -> scan.ParseError {
-  found = input.rest.words().first() else return input.error("expected {what} before the }")
-  input.error("expected {what}, but found \"{found}\"")
+fn expected(input: Scanner, wanted: Wanted) -> Slip {
+  :expected(wanted, input.rest.words().first())
 }

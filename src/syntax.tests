@@ -4,7 +4,7 @@ import ./figure { Figure }
 // Works out a formula that refers to nothing, or says what's wrong with it.
 fn answer(text: Str) -> Text {
   var input = scan.new(text)
-  formula = read_formula(edit input) catch e { return e.message }
+  formula = read_formula(edit input) catch slip { return slip.message() }
   expect input.skip_to_token() is none
   value = formula.expression.value([]) catch _ { return "division by zero" }
   Figure.exactly(value)?.text() else "endless"
@@ -120,7 +120,7 @@ test "a formula may be long, but not endlessly deep" {
 }
 
 fn complaint(text: Str) -> Text? {
-  _ = read_mark(text, 0) catch e { return e.message }
+  _ = read_mark(text, 0) catch slip { return slip.advice(text) }
   none
 }
 
@@ -254,7 +254,8 @@ test "a range that follows anything else is refused" {
     "sum(#a _)",
   )
   message = complaint("a = " + mark.replace("_", each("from -9 to 9", "From -9\nTO 9")))
-  expect message?.ends_with("({range_advice})") == true
+  advice = "(a range only follows a guessed amount, as in ~900 from 800 to 1,200 #tag)"
+  expect message?.ends_with(advice) == true
 }
 
 test "from and to are still names" {
