@@ -1,11 +1,10 @@
 // Finds the marks in the notes, and writes new results into them.
-import scan { LineIndex, Scanner }
+import ./contents
 import ./doubtful_headings
 import ./mark { Mark }
 import ./mistake { Mistake, Refused }
-import ./sections { Heading, Outline, Span }
+import ./sections { Outline }
 import ./spelling
-import ./syntax
 
 pub type Notes {
   pub readonly text: Str,
@@ -25,10 +24,6 @@ pub type Notes {
     at < @marks.size and @marks[at].name is some(name) and spelling.key(name) == key
   }
 
-const braces = ascii_set("\{}")
-
-// Every brace is part of a mark unless it follows a backslash, so a slip can't turn an amount into
-// prose and leave it out of its total.
 pub fn read(text: Str) -> Notes fails Refused {
   claim if succeeds { result.text == text }
 
@@ -39,72 +34,33 @@ pub fn read(text: Str) -> Notes fails Refused {
     }
   }
 
-  var notes = Notes { text }, headings = List<Heading>(), mistakes = List<Mistake>()
-  lf_text = with_lf_endings(text)
-  lines = LineIndex.new(lf_text)
-  var input = scan.new(text), mark_spans = List<Span>()
-  var has_unread_mark = false, has_section_total = false
-  while not input.is_at_end() {
-    invariant if mistakes.is_empty() {
-      not has_unread_mark and every mark in notes.marks { not is_gap_with_digits(mark) }
+  found = contents.of(text)
+  var notes = Notes { text }
+  var placed = found.unreadable.map(it => (it.marks_before, it.mistake))
+  for at, mark in found.marks {
+    invariant if placed.is_empty() {
+      every added in notes.marks { not is_gap_with_digits(added) }
     }
 
-    start = input.offset()
-    if start == 0 or lf_text[start - 1] == '\n' {
-      seen = spelling.as_seen(lf_text[start..].cut('\n').0)
-      if sections.read_heading(seen, lines.line_at(start)) is some(heading) {
-        headings.push(heading)
-      }
-    }
-
-    if input.eat(`\{`) or input.eat(`\}`) { continue }
-    if input.peek_byte() is not some('{' | '}') {
-      _ = input.next()
-      continue
-    }
-
-    line = lines.line_at(start)
-    found: Mark? = read_braces(edit input, line) catch mistake {
-      mistakes.push(mistake)
-      has_unread_mark = true
-      none
-    }
-
-    mark_spans.push(Span { first: line, end: lines.line_at(input.offset() - 1) + 1 })
-    mark = found else continue
-    if mark.has_section_total() { has_section_total = true }
-    if number_after_gap(mark) is some(mistake) { mistakes.push(mistake) }
-    notes.add(mark) catch mistake { mistakes.push(mistake) }
+    if number_after_gap(mark) is some(mistake) { placed.push((at, mistake)) }
+    notes.add(mark) catch mistake { placed.push((at, mistake)) }
   }
 
+  var mistakes = placed.sorted_by(it => it.0).map(it => it.1)
+
   // A mark that can't be read may have any name.
-  if not has_unread_mark {
+  if found.unreadable.is_empty() {
     mistakes.append(notes.marks.filter_map(mark => notes.arrow_for_equals(mark)))
   }
 
-  if has_section_total {
-    mistakes.append(doubtful_headings.find(lf_text, headings, mark_spans))
+  if found.marks.any(mark => mark.has_section_total()) {
+    mistakes.append(doubtful_headings.find(found.lf_text, found.headings, found.mark_spans))
   }
 
   if not mistakes.is_empty() { fail Refused { mistakes: mistakes.sorted_by(it => it.line) } }
 
-  notes.outline = Outline(headings)
+  notes.outline = Outline(found.headings)
   notes
-}
-
-// Reads the mark that begins at the next brace, which is on this line.
-fn read_braces(edit input: Scanner, line: Int) -> Mark fails Mistake {
-  if not input.eat("\{") {
-    _ = input.next()
-    fail Mistake { line, message: stray_brace }
-  }
-
-  start = input.offset()
-  inside = input.eat_until_one_of(braces)
-  if not input.eat("}") { fail Mistake { line, message: unclosed_brace } }
-  syntax.read_mark(inside, start, line) catch slip {
-    fail Mistake { line, message: slip.advice(inside) }
-  }
 }
 
 // The mistake in {bonus = ? => 500}.
@@ -159,12 +115,6 @@ spec fn is_unknown_name_with_digits(mark: Mark, marks: [Mark]) -> Bool {
       other.name is some(own) and spelling.key(own) == spelling.key(name)
     }
 }
-
-// As in Markdown, a line ends with LF, CR LF or a CR alone. Every byte keeps its position.
-fn with_lf_endings(text: Str) -> Text { text.replace("\r\n", " \n").replace("\r", "\n") }
-
-const stray_brace = `this } closes nothing (for a plain brace, write \})`
-const unclosed_brace = `this { is never closed (for a plain brace, write \{)`
 
 fn Notes.add(edit self, take mark: Mark) {
   claim if succeeds { identical(@marks, old @marks + [mark]) }

@@ -1,3 +1,6 @@
+const stray_brace = `this } closes nothing (for a plain brace, write \})`
+const unclosed_brace = `this { is never closed (for a plain brace, write \{)`
+
 fn mistakes_in(text: Str) -> List<Mistake> {
   _ = read(text) catch e { return e.mistakes }
   []
