@@ -1,3 +1,5 @@
+import ./mistake { Mistake }
+
 const stray_brace = `this } closes nothing (for a plain brace, write \})`
 const unclosed_brace = `this { is never closed (for a plain brace, write \{)`
 
