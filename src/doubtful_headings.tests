@@ -2,6 +2,7 @@
 // for, so nothing here looks at its characters.
 import random { Rng }
 import ./refresh
+import ./refusals { mistakes_in, refused_lines, with_lines }
 
 type Role = words | heading | rule | fence | fence_with_words | amount | nothing
 
@@ -64,11 +65,6 @@ fn expected_mistakes(lines: [Line]) -> List<Text> {
   mistakes
 }
 
-fn refusals(text: Str) -> List<Text> {
-  _ = refresh.refresh(text) catch e { return e.mistakes.map(it => "{it.line}: {it.message}") }
-  []
-}
-
 fn written(lines: [Line]) -> Text { lines.map(line => "{line.text}\n").join("") }
 
 // Half of them are from the first six, so that those often meet.
@@ -87,7 +83,7 @@ test "any two lines are refused just if they leave a doubt" {
   for first in Line.all {
     for second in Line.all {
       lines = opening + [first, second]
-      expect (lines, refusals(written(lines) + `{sum(#t here)}`))
+      expect (lines, with_lines(mistakes_in(written(lines) + `{sum(#t here)}`)))
         == (lines, expected_mistakes(lines))
     }
   }
@@ -120,8 +116,8 @@ test "notes with a section's total are refused for each doubt, as they look" (se
   for line in lines { text.add(disguised(edit rng, line) + ending) }
 
   total = each(`{sum(#t here)}`, `{a = 1 + round(sum(#t in "Ann"))} {sum(#t)}`)
-  expect refusals(text + total) == expected_mistakes(lines)
-  expect refusals(text + `{sum(#t)} sum(#t here)`).is_empty()
+  expect with_lines(mistakes_in(text + total)) == expected_mistakes(lines)
+  expect mistakes_in(text + `{sum(#t)} sum(#t here)`).is_empty()
 }
 
 // What each line's own section adds up to.
@@ -151,21 +147,19 @@ test "a total is refused, or is the same whichever way a doubt is settled" (seed
   expect totals(as_titles) == as_written and totals(as_prose) == as_written
 }
 
-fn refused_lines(text: Str) -> List<Text> { refusals(text).map(it => "{it.cut(':').0}") }
-
 test "a line that holds any part of a mark is no title" {
   above = each("Paid \{1\n#t} today", "\{1 #t\n} today", "Paid \{1 #t =>\r\n1}", "é \{1 #t}")
   expect refused_lines("{above}\n===\n\{sum(#t here)}").is_empty()
   expect refused_lines("\{1 +\n2\n---\n3 #t} \{sum(#t here)}").is_empty()
-  expect refused_lines("\{1 #t\n}\nBob\n===\n\{sum(#t here)}") == ["4"]
+  expect refused_lines("\{1 #t\n}\nBob\n===\n\{sum(#t here)}") == [4]
 }
 
 test "a heading with a mark in it is refused in a fence, and a wrapped title isn't" {
-  expect refused_lines("```\n# Flat # 2 \{1 #t}\n\{sum(#t in \"Flat\n# 2\")}") == ["2"]
+  expect refused_lines("```\n# Flat # 2 \{1 #t}\n\{sum(#t in \"Flat\n# 2\")}") == [2]
 }
 
 test "doubts are printed in order among the other mistakes" {
   text = "\{a = 1}\n```\n# 1\n\{b = ? => 5}\n```\n\{c => 5}\nBob\n---\n\{a = sum(#t here)}\n"
-  expect refused_lines(text) == ["3", "4", "6", "8", "9"]
-  expect refused_lines(text + "\{d = 12,50}\n===\n") == ["3", "4", "8", "9", "10"]
+  expect refused_lines(text) == [3, 4, 6, 8, 9]
+  expect refused_lines(text + "\{d = 12,50}\n===\n") == [3, 4, 8, 9, 10]
 }

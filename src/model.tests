@@ -4,6 +4,7 @@
 import big { Integer }
 import random { Rng }
 import ./refresh
+import ./refusals { refused_lines, with_lines }
 import ./weigh
 
 type Term =
@@ -538,11 +539,6 @@ fn compare_as_typed(entries: [Entry], typed: fn(Str) -> Text) {
   compare_runs(mended, typed)
 }
 
-fn refused_lines(text: Str) -> List<Int> {
-  _ = refresh.refresh(text) catch e { return e.mistakes.map(mistake => mistake.line) }
-  []
-}
-
 fn compare_runs(entries: [Entry], typed: fn(Str) -> Text) {
   results = List.filled_by(entries.size, at => expected_result(entries, at))
   expected = typed(write_notes(entries, at => results[at]))
@@ -550,7 +546,7 @@ fn compare_runs(entries: [Entry], typed: fn(Str) -> Text) {
   first = refresh.refresh(typed(write_notes(entries, at => entries[at].old_result)))
   expect first.text == expected
   expect first.report.summary == expected_changes(entries, results) + warnings
-  expect first.report.mistakes.map(it => "{it.line}: {it.message}") == expected_mistakes(entries)
+  expect with_lines(first.report.mistakes) == expected_mistakes(entries)
   expect first.report.mistakes.is_empty() == not expected.contains("=> error")
 
   second = refresh.refresh(first.text)
@@ -779,6 +775,6 @@ test "weighing gives the figures that runs do, with each guess at each end" (see
   for at in 0..entries.size {
     weighed = weigh.weigh(without_results(entries), "N{at}")
     expect weighed.summary == expected_weighings(entries, at)
-    expect weighed.mistakes.map(it => "{it.line}: {it.message}") == expected_mistakes(entries)
+    expect with_lines(weighed.mistakes) == expected_mistakes(entries)
   }
 }

@@ -1,12 +1,8 @@
 import ./mistake { Mistake }
+import ./refusals { mistakes_in }
 
 const stray_brace = `this } closes nothing (for a plain brace, write \})`
 const unclosed_brace = `this { is never closed (for a plain brace, write \{)`
-
-fn mistakes_in(text: Str) -> List<Mistake> {
-  _ = read(text) catch e { return e.mistakes }
-  []
-}
 
 test "marks are found inside sentences, and may wrap" {
   notes = read("Ann made \{wages = 5}, and\r\n\nwe gave \{45\n#charity} or \{gift = ?}.")

@@ -7,7 +7,7 @@ fn answer(text: Str) -> Text {
   formula = read_formula(edit input) catch slip { return slip.message() }
   expect input.skip_to_token() is none
   value = formula.expression.value([]) catch _ { return "division by zero" }
-  Figure.exactly(value)?.text() else "endless"
+  figure.text_of(value)
 }
 
 test "arithmetic is exact, and has the usual order" {
@@ -18,7 +18,7 @@ test "arithmetic is exact, and has the usual order" {
   expect answer("100 / 4 / 5") == "5"
   expect answer("100 / 3 * 3") == "100"
   expect answer("$1,234.56 * 7.65%") == "94.44384"
-  expect answer("100 / 3") == "endless"
+  expect answer("100 / 3") == "33.3333…"
   expect answer("1 / (2 - 2)") == "division by zero"
 }
 

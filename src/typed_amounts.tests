@@ -1,5 +1,6 @@
 // Numbers that we typed after =>, on notes that are generated.
 import ./refresh
+import ./refusals { mistakes_in, refused_lines, with_lines }
 
 type Name = wages | tips  // With so few, marks often share a name.
 type Formula = missing | amount | name(Name) | more(Name, Decoration) | unreadable
@@ -90,14 +91,9 @@ fn expect_refusals(entries: [Entry]) {
     lines.push(at + 1)
   }
 
-  _ = refresh.refresh(entries.map(entry => entry.line()).join("")) catch e {
-    expect e.mistakes.map(mistake => mistake.line) == lines.sorted()
-    ours = e.mistakes.filter(mistake => mistake.message.contains(", so "))
-    expect ours.map(mistake => "{mistake.line}: {mistake.message}") == complaints
-    return
-  }
-
-  expect lines.is_empty()
+  mistakes = mistakes_in(entries.map(entry => entry.line()).join(""))
+  expect mistakes.map(mistake => mistake.line) == lines.sorted()
+  expect with_lines(mistakes.filter(mistake => mistake.message.contains(", so "))) == complaints
 }
 
 test "a number after => is refused just where the notes have no other amount" (entries: Entries) {
@@ -152,10 +148,5 @@ test "however an amount is typed, it's still in the notes" (amounts: List<(Typin
 
 test "a mark that has lost a brace may have the name" {
   broken = each(`wages = 5}`, `{wages = 5`, `{wages = é`)
-  _ = refresh.refresh("\{wages => 7}\n{broken}") catch e {
-    expect e.mistakes.map(mistake => mistake.line) == [2]
-    return
-  }
-
-  panic("the notes weren't refused")
+  expect refused_lines("\{wages => 7}\n{broken}") == [2]
 }
