@@ -10,19 +10,19 @@ const most_operations = 60
 
 const being_written = "sums: the notes are being written, so try again later\n"
 
+// How a run ended, and what another program did.
+data Overlap<T> { run: CommandResult, done: T, was_during_run: Bool }
+
 // Runs the command on new, stale notes, and has another program act just before one of the run's
 // file operations, or else once it has ended. "link" is a symbolic link to the notes.
-fn run_while<T: Owned>(
-  command: Str,
-  operation: Int,
-  act: concurrent fn() -> T,
-) -> (CommandResult, T) {
+fn run_while<T: Owned>(command: Str, operation: Int, act: concurrent fn() -> T) -> Overlap<T> {
   for path in ["notes", "link"] { io.remove("./{path}") }
   write_file("notes", stale)
   file_details.make_symlink("notes", "link")
   (run, done) = sim.pause_at_file_operation(operation, 1m, () => run_command(command), _ => act())
-  if operation == most_operations { expect done is none }  // So no operation is left out.
-  (run, done else act())
+  was_during_run = done is not none
+  if operation == most_operations { expect not was_during_run }  // So no operation is left out.
+  Overlap { run, done: done else act(), was_during_run }
 }
 
 // Whether an editor's save is lost if it comes just before this operation.
@@ -63,20 +63,14 @@ test "two runs at once act as if one ran after the other" with scenarios {
 }
 
 test "what an editor saves during a run is kept" with scenarios {
+  command = each("notes", "link")
   edited = `Now {a = 5}, so {b = a * 2 => 3}.`
   refreshed_edit = `Now {a = 5}, so {b = a * 2 => 10}.`
   with_notes(stale, () => {
     var endings = List<Text>()
-    for operation in 1..=40 {
-      write_file("notes", stale)
-      (run, save) = sim.pause_at_file_operation(
-        operation,
-        1m,
-        () => run_command("notes"),
-        _ => write_file("notes", edited),
-      )
-
-      if operation == 40 { expect save is none }  // So no operation was left out.
+    for operation in 1..=most_operations {
+      Overlap { run, was_during_run, .. } =
+        run_while(command, operation, () => write_file("notes", edited))
 
       // The report is about the version that was refreshed.
       is_edit_refreshed = read_file("notes") == refreshed_edit
@@ -84,7 +78,7 @@ test "what an editor saves during a run is kept" with scenarios {
         stdout: if is_edit_refreshed { "Changed:\n  line 1: b is 10 (was 3)\n" } else { changes },
       }
 
-      if save is not none {
+      if was_during_run {
         endings.push(read_file("notes") else panic("the notes are gone"))
       }
     }
@@ -103,7 +97,7 @@ test "a change of permissions is kept whenever an editor's save would be" with s
     stale,
     () => for operation in 1..=most_operations {
       if is_last_instant(command, operation) { continue }
-      (run, chosen) = run_while(command, operation, () => {
+      Overlap { run, done: chosen, .. } = run_while(command, operation, () => {
         change_permissions(change)
         permissions()
       })
@@ -121,7 +115,7 @@ test "a program that has the notes open for writing loses none of its words" wit
   with_notes(stale, () => {
     var endings = List<Text>()
     for operation in 1..=most_operations {
-      (run, writer) = run_while(command, operation, () => {
+      Overlap { run, done: writer, .. } = take run_while(command, operation, () => {
         file = io.open_to_write("notes")
         file.add(first)
         file
