@@ -11,6 +11,17 @@ pub fn with_notes(text: Str, scene: fn()) {
   scenarios.run(main, autostart: false, files: [("notes", text)], scene)
 }
 
+pub fn printed(lines: [Str]) -> Text { lines.join("\n") + "\n" }
+
+// How a run ends if it refuses the notes for these mistakes, each after its line number.
+pub fn refusal(mistakes: [Str]) -> CommandResult {
+  CommandResult {
+    exit_code: 1,
+    stderr: mistakes.map(mistake => "notes:{mistake}\n").join("")
+      + "sums: nothing was refreshed, so the results may be out of date\n",
+  }
+}
+
 test "the notes are refreshed in place, once" with scenarios {
   with_notes(stale, () => {
     expect run_command("notes") == CommandResult { stdout: changes }
@@ -54,27 +65,13 @@ test "a formula that can't be worked out is an error, and the rest is refreshed"
 }
 
 test "notes with a mark that can't be read are left alone" with scenarios {
-  text = "\{1 + 1}\n\{a = 12,50}"
-  with_notes(text, () => {
-    expect run_command("notes") == CommandResult {
-      exit_code: 1,
-      stderr: "notes:2: 12,50 isn't a number like 1200, 1,200.50 or 7.5%\n"
-        + "sums: nothing was refreshed, so the results may be out of date\n",
-    }
-
-    expect read_file("notes") == text
-  })
+  expect_refusal("\{1 + 1}\n\{a = 12,50}", ["2: 12,50 isn't a number like 1200, 1,200.50 or 7.5%"])
 }
 
 // Expects these mistakes, each after its line number, and nothing else to be printed or saved.
 fn expect_refusal(text: Str, mistakes: [Str]) {
   with_notes(text, () => {
-    expect run_command(each("notes", "--dry-run notes")) == CommandResult {
-      exit_code: 1,
-      stderr: mistakes.map(mistake => "notes:{mistake}\n").join("")
-        + "sums: nothing was refreshed, so the results may be out of date\n",
-    }
-
+    expect run_command(each("notes", "--dry-run notes")) == refusal(mistakes)
     expect read_file("notes") == text
   })
 }
@@ -129,11 +126,7 @@ test "a range that's written with a dash isn't subtracted" with scenarios {
 
 test "a range that's written with a dash isn't weighed" with scenarios {
   text = `{wages = 50,000}, so the tax is {tax = round(wages * ~10-12%)}.`
-  expect_weighing(text, "tax", CommandResult {
-    exit_code: 1,
-    stderr: "notes:{dash_for_range}\n"
-      + "sums: nothing was refreshed, so the results may be out of date\n",
-  })
+  expect_weighing(text, "tax", refusal([dash_for_range]))
 }
 
 test "any other dash subtracts" with scenarios {
@@ -227,8 +220,6 @@ const ranged = [
   `{capped = min(500, tips)} and {tips - tips}.`,
   `{state = income * ~5%}, so {from = tax + state}.`,
 ].join("\n")
-
-fn printed(lines: [Str]) -> Text { lines.join("\n") + "\n" }
 
 test "a result whose guesses all have ranges is given bounds" with scenarios {
   with_notes(ranged, () => {
@@ -496,11 +487,8 @@ test "an unknown name is all that's printed" with scenarios {
 }
 
 test "notes that are refused aren't weighed" with scenarios {
-  expect_weighing(`{tips = ~1,300 from 800 to 1,200}`, each("tips", "typo"), CommandResult {
-    exit_code: 1,
-    stderr: "notes:1: the guess is outside this range, so change one or the other\n"
-      + "sums: nothing was refreshed, so the results may be out of date\n",
-  })
+  expected = refusal(["1: the guess is outside this range, so change one or the other"])
+  expect_weighing(`{tips = ~1,300 from 800 to 1,200}`, each("tips", "typo"), expected)
 }
 
 const giving = printed([
