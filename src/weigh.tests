@@ -1,6 +1,7 @@
 import server/scenarios { CommandResult, read_file, run_command }
-import ./main { printed, ranged, refusal, with_notes }
+import ./main { printed, refusal, with_notes }
 import ./refusals { dash_for_range }
+import ./report { ranged }
 
 const owing = `{tips = ~900 from 800 to 1,200} {bonus = ?} {owed = tips + bonus => 5}`
 
