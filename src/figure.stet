@@ -120,7 +120,23 @@ pub fn text_of(number: Fraction) -> Text {
   if Figure.exactly(number) is some(figure) { figure.text() } else { cut_short(number) + "…" }
 }
 
+// How many decimal places are shown of a number whose digits never end.
 const cut_places = 4
+
+// The number to that many places.
+pub fn Figure.near(number: Fraction, rounding: Round) -> Figure {
+  claim result.scale() == 10_000
+  claim big.is_rounded_quotient(
+    result.units.value(),
+    number.top() * 10_000,
+    number.bottom(),
+    rounding,
+  )
+
+  scaled = number.numerator.mul(power_of_ten(cut_places))
+  units = scaled.div_rounded(number.denominator, rounding) else panic("a denominator isn't zero")
+  Figure { units, places: cut_places }
+}
 
 // Whether `text` is such as 0.6666…, with no sign. That doesn't say which number it was.
 pub fn is_cut_short(text: Str) -> Bool {
@@ -132,10 +148,9 @@ pub fn is_cut_short(text: Str) -> Bool {
 fn cut_short(number: Fraction) -> Text {
   claim are_first_digits(result, number.ratio())
 
-  scaled = number.numerator.mul(power_of_ten(cut_places))
-  units = scaled.div_rounded(number.denominator, :down) else panic("a denominator isn't zero")
-  digits = padded_digits(units.magnitude, cut_places)
-  point = digits.size - cut_places
+  Figure { units, places } = Figure.near(number, :down)
+  digits = padded_digits(units.magnitude, places)
+  point = digits.size - places
   sign = if number.numerator.sign() < 0 { "-" } else { "" }
   whole = with_commas(digits[..point])
   text = "{sign}{whole}.{digits[point..]}"

@@ -1,6 +1,5 @@
 // Arithmetic on numbers that are only known to lie between two ends. Each operation gives the least
 // and the greatest that it could, with each operand anywhere in its own interval.
-import big { Integer }
 import ./figure { Figure }
 import ./formula { DivisionByZero, Expression, Operator, Rounding }
 import ./fraction { Fraction }
@@ -189,11 +188,5 @@ fn written_out(end: Fraction, outward: Round) -> Figure {
   claim if outward is :ceiling { end.ratio().is_at_most(result.ratio()) }
   claim if figure.digits_end(end.ratio()) { end.is_exactly(result.ratio()) }
 
-  if Figure.exactly(end) is some(exact) { return exact }
-  scaled = end.times(Fraction.whole(Integer.from_int(10_000)))
-  units = scaled.rounded(outward)
-  spec exact_units = Ratio { top: end.top() * 10_000, bottom: end.bottom() }
-  proof order.is_transitive(units.ratio(), scaled.ratio(), exact_units)
-  proof order.is_transitive(exact_units, scaled.ratio(), units.ratio())
-  Figure { units: units.numerator, places: 4 }
+  Figure.exactly(end) else Figure.near(end, outward)
 }
