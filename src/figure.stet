@@ -85,13 +85,9 @@ pub fn Figure.text(self) -> Text {
   var end = digits.size
   while end > point and digits[end - 1] == '0' { end -= 1 }
 
-  sign = if @units.negative { "-" } else { "" }
-  whole = with_commas(digits[..point])
   decimals = if end == point { "" } else { digits[point..end].pad_end(2, '0') }
-  text = if decimals.is_empty() { "{sign}{whole}" } else { "{sign}{whole}.{decimals}" }
-  proof numeral.meaning_of_parts(text, sign, whole, decimals, "")
   proof numeral.last_zeros_make_no_difference(digits, point, end, decimals)
-  text
+  laid_out(@units.negative, digits[..point], decimals)
 }
 
 // Whether `text` is all of the number's digits, or if they never end, the first of them and a ….
@@ -151,13 +147,24 @@ fn cut_short(number: Fraction) -> Text {
   Figure { units, places } = Figure.near(number, :down)
   digits = padded_digits(units.magnitude, places)
   point = digits.size - places
-  sign = if number.numerator.sign() < 0 { "-" } else { "" }
-  whole = with_commas(digits[..point])
-  text = "{sign}{whole}.{digits[point..]}"
-  proof numeral.meaning_of_parts(text, sign, whole, digits[point..], "")
   prove digits[..point] + digits[point..] == digits
-  prove text.starts_with("-") == (sign == "-")
-  prove numeral.meaning(text).top == units.value()
+  laid_out(number.numerator.sign() < 0, digits[..point], digits[point..])
+}
+
+// Puts a sign, commas and a point around the digits.
+fn laid_out(is_negative: Bool, whole: Str, decimals: Str) -> Text {
+  spec units = value_of_digits(whole.bytes + decimals.bytes, 10)
+
+  proved require whole.size > 0 and numeral.is_digits(whole) and numeral.is_digits(decimals)
+
+  claim numeral.is_plain(result) and result.starts_with("-") == is_negative
+  claim numeral.meaning(result).top == if is_negative { -units } else { units }
+  claim numeral.meaning(result).bottom == big.power(10, decimals.size)
+
+  sign = if is_negative { "-" } else { "" }
+  grouped = with_commas(whole)
+  text = if decimals.is_empty() { "{sign}{grouped}" } else { "{sign}{grouped}.{decimals}" }
+  proof numeral.meaning_of_parts(text, sign, grouped, decimals, "")
   text
 }
 
