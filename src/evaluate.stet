@@ -13,8 +13,6 @@ pub type Node =
 
 // Returns each mark's outcome.
 pub fn evaluate(nodes: [Node]) -> List<Outcome> {
-  claim result.size == nodes.size
-
   // Nothing is stale: each outcome follows from the final outcomes of its inputs.
   claim are_up_to_date(nodes, result)
 

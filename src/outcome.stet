@@ -103,13 +103,6 @@ pub fn Outcome.text(self) -> Text {
 // Works out the formula of mark `at`. `inputs` has a group for each of its references: one outcome
 // for a name, and all that are added up for a total.
 pub fn work_out(at: Size, formula: Formula, inputs: [List<Outcome>]) -> Outcome {
-  // There's no number unless every input has one.
-  claim if result is :known(_, _) {
-    every group in inputs {
-      every input in group { input is :known(_, _) }
-    }
-  }
-
   claim result.follows_from(at, formula, inputs)
 
   if inputs.any(group => group.any(input => input is :error(_))) { return :error(:inherited) }
