@@ -5,7 +5,6 @@ import ./formula { Formula }
 import ./fraction { Fraction }
 import ./interval { Interval }
 import ./mark { Mark, Range }
-import ./order
 import ./outcome { Outcome }
 import ./ratio { Ratio }
 

@@ -4,7 +4,7 @@ import ./figure { Figure }
 import ./formula { DivisionByZero, Expression, Operator, Rounding }
 import ./fraction { Fraction }
 import ./numeral
-import ./order
+import ./proofs/inequalities
 import ./ratio { Ratio }
 
 pub data Interval { low: Fraction, high: Fraction }
@@ -27,10 +27,14 @@ pub fn Interval.plus(self, other: Interval) -> Interval {
   claim every a: Ratio, b: Ratio {
     if @has(a) and other.has(b) { result.has(a.plus(b)) }
   } by {
-    order.sums_keep_order(@low.ratio(), a, other.low.ratio(), b)
-    order.sums_keep_order(a, @high.ratio(), b, other.high.ratio())
-    order.is_transitive(result.low.ratio(), @low.ratio().plus(other.low.ratio()), a.plus(b))
-    order.is_transitive(a.plus(b), @high.ratio().plus(other.high.ratio()), result.high.ratio())
+    inequalities.sums_keep_order(@low.ratio(), a, other.low.ratio(), b)
+    inequalities.sums_keep_order(a, @high.ratio(), b, other.high.ratio())
+    inequalities.is_transitive(result.low.ratio(), @low.ratio().plus(other.low.ratio()), a.plus(b))
+    inequalities.is_transitive(
+      a.plus(b),
+      @high.ratio().plus(other.high.ratio()),
+      result.high.ratio(),
+    )
   }
 
   Interval { low: @low.plus(other.low), high: @high.plus(other.high) }
@@ -82,7 +86,7 @@ fn Interval.rounded(self, rounding: Rounding) -> Interval {
       rounding.meaning(number) is some(exact) and result.has(exact)
     }
   } by {
-    order.rounding_stays_between(rounding, @low.ratio(), number, @high.ratio())
+    inequalities.rounding_stays_between(rounding, @low.ratio(), number, @high.ratio())
     if rounding.meaning(@low.ratio()) is some(a)
         and rounding.meaning(number) is some(exact)
         and rounding.meaning(@high.ratio()) is some(b) {
@@ -101,7 +105,7 @@ fn apply(left: Interval, operator: Operator, right: Interval) -> Interval {
       operator.meaning(a, b) is some(exact) and result.has(exact)
     }
   } by {
-    order.left_stays_between(operator, left.low.ratio(), a, left.high.ratio(), b)
+    inequalities.left_stays_between(operator, left.low.ratio(), a, left.high.ratio(), b)
     if operator.meaning(left.low.ratio(), b) is some(first)
         and operator.meaning(a, b) is some(exact)
         and operator.meaning(left.high.ratio(), b) is some(last) {
@@ -118,7 +122,13 @@ fn apply_to_number(left: Fraction, operator: Operator, right: Interval) -> Inter
       operator.meaning(left.ratio(), number) is some(exact) and result.has(exact)
     }
   } by {
-    order.right_stays_between(operator, left.ratio(), right.low.ratio(), number, right.high.ratio())
+    inequalities.right_stays_between(
+      operator,
+      left.ratio(),
+      right.low.ratio(),
+      number,
+      right.high.ratio(),
+    )
     if operator.meaning(left.ratio(), right.low.ratio()) is some(first)
         and operator.meaning(left.ratio(), number) is some(exact)
         and operator.meaning(left.ratio(), right.high.ratio()) is some(last) {
@@ -142,10 +152,10 @@ fn joined(take a: Interval, take b: Interval) -> Interval {
   claim every number: Ratio {
     if a.has(number) or b.has(number) { result.has(number) }
   } by {
-    order.is_transitive(result.low.ratio(), a.low.ratio(), number)
-    order.is_transitive(result.low.ratio(), b.low.ratio(), number)
-    order.is_transitive(number, a.high.ratio(), result.high.ratio())
-    order.is_transitive(number, b.high.ratio(), result.high.ratio())
+    inequalities.is_transitive(result.low.ratio(), a.low.ratio(), number)
+    inequalities.is_transitive(result.low.ratio(), b.low.ratio(), number)
+    inequalities.is_transitive(number, a.high.ratio(), result.high.ratio())
+    inequalities.is_transitive(number, b.high.ratio(), result.high.ratio())
   }
 
   Interval {
@@ -155,7 +165,7 @@ fn joined(take a: Interval, take b: Interval) -> Interval {
 }
 
 proof fn has_all_between(found: Interval, a: Ratio, number: Ratio, b: Ratio) {
-  require found.has(a), found.has(b), order.is_between(a, number, b)
+  require found.has(a), found.has(b), inequalities.is_between(a, number, b)
   claim found.has(number)
 }
 

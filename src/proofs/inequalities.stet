@@ -1,7 +1,7 @@
 // What arithmetic does to the order of numbers. Only the proofs about intervals use this.
 import big
-import ./formula { Operator, Rounding }
-import ./ratio { Ratio }
+import ../formula { Operator, Rounding }
+import ../ratio { Ratio }
 
 // Either of `a` and `b` may be the lower.
 pub spec fn is_between(a: Ratio, number: Ratio, b: Ratio) -> Bool {
