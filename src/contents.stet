@@ -73,17 +73,14 @@ fn read_braces(edit input: Scanner, line: Int) -> Mark fails Mistake {
   }
 }
 
-// A line that begins inside a mark is no heading.
+// A line that begins inside a mark is no heading. Only the last mark that began above it can reach
+// it.
 fn headings_in(lf_text: Str, mark_spans: [Span]) -> List<Heading> {
-  var wrapped_lines = Set<Int>()
-  for span in mark_spans {
-    for line in span.first + 1..span.end { _ = wrapped_lines.add(line) }
-  }
-
-  var headings = List<Heading>(), line = 0
+  var headings = List<Heading>(), line = 0, begun = 0
   for written in lf_text.split('\n') {
     line += 1
-    if wrapped_lines.has(line) { continue }
+    while begun < mark_spans.size and mark_spans[begun].first < line { begun += 1 }
+    if begun > 0 and line < mark_spans[begun - 1].end { continue }
     if sections.read_heading(spelling.as_seen(written), line) is some(heading) {
       headings.push(heading)
     }

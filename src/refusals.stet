@@ -31,7 +31,8 @@ pub fn find(found: Contents, named: Names) -> List<Mistake> {
     mistakes.append(doubtful_headings.find(found.lf_text, found.headings, found.mark_spans))
   }
 
-  mistakes.sorted_by(mistake => mistake.line)
+  mistakes.sort_by(mistake => mistake.line)
+  mistakes
 }
 
 // The mistakes that don't depend on any later mark, in the order that they're written.
@@ -56,7 +57,10 @@ fn mark_by_mark(found: Contents, named: Names) -> List<Mistake> {
     }
   }
 
-  placed.sorted_by(it => it.0).map(it => it.1)
+  placed.sort_by(it => it.0)
+  var mistakes = List<Mistake>()
+  for (_, mistake) in take placed { mistakes.push(mistake) }
+  mistakes
 }
 
 fn name_given_twice(mark: Mark, first: Mark) -> Mistake {
