@@ -36,8 +36,21 @@ pub fn refresh(text: Str) -> Refreshed fails Refused {
   prove every at, shown in results { outcomes[at].is_shown_by(shown) }
   prove are_results_of(found, nodes, outcomes, results)
   refreshed = found.with_results(results)
-  prove is_refreshed(found, refreshed)
+  proof filling_refreshes(found, nodes, outcomes, results, refreshed)
   summary = report.summary(found.marks, nodes, outcomes)
   mistakes = report.mistakes(found.marks, outcomes)
   Refreshed { text: refreshed, report: Report { summary, mistakes } }
+}
+
+// The prover finds this quickly here, but only after a long search inside `refresh`.
+proof fn filling_refreshes(
+  found: Notes,
+  nodes: List<Node>,
+  outcomes: List<Outcome>,
+  results: List<Text>,
+  text: [u8],
+) {
+  require nodes.size <= Size.max_items(), every shown in results { shown.size <= Size.max_items() }
+  require are_results_of(found, nodes, outcomes, results), text == found.filled(results)
+  claim is_refreshed(found, text)
 }
