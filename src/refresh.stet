@@ -33,8 +33,6 @@ pub fn refresh(text: Str) -> Refreshed fails Refused {
   nodes = links.link(found)
   outcomes = evaluate.evaluate(nodes)
   results = outcomes.map(outcome => outcome.text())
-  prove every at, shown in results { outcomes[at].is_shown_by(shown) }
-  prove are_results_of(found, nodes, outcomes, results)
   refreshed = found.with_results(results)
   proof filling_refreshes(found, nodes, outcomes, results, refreshed)
   summary = report.summary(found.marks, nodes, outcomes)

@@ -93,6 +93,8 @@ fn new_value(
   var totals = List<Fraction>()
   for done, group in inputs {
     invariant are_totals(totals, inputs[..done], tried)
+
+    // No input so far has become an error.
     invariant every earlier in inputs[..done] { are_known(earlier, tried) }
 
     total = moved_total(estimate.totals[done], group, today, changed) else return :error(:inherited)
