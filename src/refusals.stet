@@ -43,23 +43,26 @@ fn mark_by_mark(found: Contents, named: Names) -> List<Mistake> {
     }
   }
 
-  var placed = found.unreadable.map(it => (it.marks_before, it.mistake))
+  var mistakes = List<Mistake>(), passed = 0
   for at, mark in found.marks {
-    invariant if placed.is_empty() {
-      found.unreadable.is_empty() and every done, earlier in found.marks[..at] {
+    invariant if mistakes.is_empty() {
+      passed == 0 and every done, earlier in found.marks[..at] {
         not named.repeats.has(done) and not typed_amounts.is_gap_with_digits(earlier)
       }
     }
 
-    if typed_amounts.number_after_gap(mark) is some(mistake) { placed.push((at, mistake)) }
+    while found.unreadable.get(passed) is some(next) and next.marks_before == at {
+      mistakes.push(next.mistake)
+      passed += 1
+    }
+
+    if typed_amounts.number_after_gap(mark) is some(mistake) { mistakes.push(mistake) }
     if named.repeats.get(at) is some(first) {
-      placed.push((at, name_given_twice(mark, found.marks[first])))
+      mistakes.push(name_given_twice(mark, found.marks[first]))
     }
   }
 
-  placed.sort_by(it => it.0)
-  var mistakes = List<Mistake>()
-  for (_, mistake) in take placed { mistakes.push(mistake) }
+  for left in found.unreadable[passed..] { mistakes.push(left.mistake) }
   mistakes
 }
 
